@@ -1,0 +1,43 @@
+// Gaussian integers: complex numbers whose two parts are whole numbers of any size.
+import big { Integer }
+
+pub data Gaussian { re: Integer, im: Integer }
+
+pub fn of(re: Int, im: Int) -> Gaussian {
+  Gaussian { re: Integer.from_int(re), im: Integer.from_int(im) }
+}
+
+pub fn Gaussian.is_zero(self) -> Bool { @re.is_zero() and @im.is_zero() }
+
+pub fn Gaussian.conjugate(self) -> Gaussian { Gaussian { re: @re, im: @im.neg() } }
+
+pub fn Gaussian.abs_squared(self) -> Integer { @re.mul(@re).add(@im.mul(@im)) }
+
+pub fn Gaussian.plus(self, other: Gaussian) -> Gaussian {
+  Gaussian { re: @re.add(other.re), im: @im.add(other.im) }
+}
+
+pub fn Gaussian.times(self, other: Gaussian) -> Gaussian {
+  Gaussian {
+    re: @re.mul(other.re).sub(@im.mul(other.im)),
+    im: @re.mul(other.im).add(@im.mul(other.re)),
+  }
+}
+
+pub fn Gaussian.scaled(self, factor: Integer) -> Gaussian {
+  Gaussian { re: @re.mul(factor), im: @im.mul(factor) }
+}
+
+pub fn Gaussian.divide_exactly(self, divisor: Integer) -> Gaussian {
+  Gaussian { re: divide_exactly(@re, divisor), im: divide_exactly(@im, divisor) }
+}
+
+pub fn divide_exactly(dividend: Integer, divisor: Integer) -> Integer {
+  division = dividend.div_rem_truncated(divisor) else panic("division by zero")
+  if not division.remainder.is_zero() { panic("the division isn't exact") }
+
+  division.quotient
+}
+
+expect of(1, 2).times(of(3, -1)) == of(5, 5)
+expect of(3, 4).abs_squared() == Integer.from_int(25)
