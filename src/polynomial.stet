@@ -73,3 +73,37 @@ pub fn Polynomial.derivative(self) -> Polynomial {
 
   Polynomial(numerators, @denominator)
 }
+
+// Returns the multiple of this polynomial whose leading coefficient is 1. Zero stays zero.
+pub fn Polynomial.monic(self) -> Polynomial {
+  lead = @numerators.last() else return self
+  if lead.im.is_zero() {
+    sign = Integer.from_int(lead.re.sign())
+    return Polynomial(@numerators.map(numerator => numerator.scaled(sign)), lead.re.abs())
+  }
+
+  Polynomial(@numerators.map(numerator => numerator.times(lead.conjugate())), lead.abs_squared())
+}
+
+// Returns the quotient and the remainder.
+pub fn Polynomial.divide(self, monic_divisor: Polynomial) -> (Polynomial, Polynomial) {
+  require monic_divisor.numerators.last() == gaussian.of(1, 0).scaled(monic_divisor.denominator)
+
+  // Scaling up first keeps each step whole, and reducing fractions is the slow part.
+  lead = monic_divisor.denominator
+  degree = monic_divisor.degree()
+  steps = max(@degree() - degree + 1, 0)
+  scale = lead.pow(steps)
+  var rest = @numerators.map(numerator => numerator.scaled(scale))
+  var quotient = List.filled(steps, gaussian.of(0, 0))
+  for shift in reverse 0..steps {
+    quotient[shift] = rest[shift + degree]
+    multiple = quotient[shift].divide_exactly(lead.neg())
+    for k, numerator in monic_divisor.numerators {
+      rest[shift + k] = rest[shift + k].plus(numerator.times(multiple))
+    }
+  }
+
+  denominator = @denominator.mul(scale)
+  (Polynomial(quotient, denominator), Polynomial(rest, denominator))
+}

@@ -22,3 +22,12 @@ test "products distribute over sums, and follow the product rule" (a: Sample, b:
   expect p.plus(q).times(p.minus(q)) == p.times(p).minus(q.times(q))
   expect p.times(q).derivative() == p.derivative().times(q).plus(p.times(q.derivative()))
 }
+
+test "a quotient and its remainder give back the dividend" (a: Sample, b: Sample) {
+  divisor = b.polynomial().monic()
+  if divisor.is_zero() { return }
+
+  (quotient, remainder) = a.polynomial().divide(divisor)
+  expect quotient.times(divisor).plus(remainder) == a.polynomial()
+  expect remainder.degree() < divisor.degree()
+}
