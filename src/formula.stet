@@ -26,11 +26,7 @@ pub fn parse_number(text: Str) -> Complex {
   if number.degree() > 0 { fail scan.new(text).error("expected a number, with no z") }
 
   numerator = number.numerators.first() else return complex.zero
-  (some(re), some(im)) = (
-    numerator.re.divide_to_float(number.denominator),
-    numerator.im.divide_to_float(number.denominator),
-  ) else panic("a number within max_digits fits in a float")
-  Complex(re, im)
+  numerator.divide_to_complex(number.denominator) else panic("max_digits fits in a float")
 }
 
 fn parse_sum(edit input: Scanner) -> Polynomial {

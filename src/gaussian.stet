@@ -1,5 +1,6 @@
 // Gaussian integers: complex numbers whose two parts are whole numbers of any size.
 import big { Integer }
+import ./complex { Complex }
 
 pub data Gaussian { re: Integer, im: Integer }
 
@@ -26,6 +27,15 @@ pub fn Gaussian.times(self, other: Gaussian) -> Gaussian {
 
 pub fn Gaussian.scaled(self, factor: Integer) -> Gaussian {
   Gaussian { re: @re.mul(factor), im: @im.mul(factor) }
+}
+
+pub fn Gaussian.shifted(self, bits: Size) -> Gaussian {
+  Gaussian { re: @re.shl(bits), im: @im.shl(bits) }
+}
+
+// Returns none if the divisor is zero, or the result is too large for a float.
+pub fn Gaussian.divide_to_complex(self, divisor: Integer) -> Complex? {
+  Complex(try @re.divide_to_float(divisor), try @im.divide_to_float(divisor))
 }
 
 pub fn Gaussian.divide_exactly(self, divisor: Integer) -> Gaussian {

@@ -1,0 +1,79 @@
+// A polynomial's roots. They're found and numbered once, and every method works from that list.
+import ./aberth
+import ./complex { Complex }
+import ./factoring { Factor }
+import ./polynomial { Polynomial }
+
+pub data Zero { at: Complex, multiplicity: Int }
+
+pub type Roots {
+  // Each root appears once, from left to right and then from bottom to top.
+  pub readonly distinct: List<Zero>,
+  // The other points where the derivative is zero.
+  pub readonly flat_points: List<Zero>,
+  pub readonly degree: Int,
+  pub readonly is_real: Bool,
+}
+
+pub table Refusal | message: Str {
+  constant        | "a constant has no roots to find"
+  too_close       | "two different roots are too close together to tell apart in floating point"
+  out_of_range    | "a root of it or of its derivative is too large or too small for floating point"
+  unsettled       | "the search for its roots didn't settle"
+}
+
+// As a share of the roots' size. It leaves some 100,000 floats between any two roots.
+const min_gap = 1e-10
+
+pub fn find(whole: Polynomial) -> Roots {
+  if whole.degree() < 1 { fail Refusal.constant }
+
+  factors = factoring.square_free_factors(whole)
+  roots = Roots {
+    distinct: zeros_of(factors),
+    flat_points: zeros_of(factoring.square_free_factors(factoring.flat_part(whole, factors))),
+    degree: whole.degree(),
+    is_real: whole.monic().is_real(),
+  }
+
+  // This also shows that no two guesses settled on the same root, and so that none was missed.
+  for k, root in roots.distinct {
+    if roots.gap(k) <= min_gap * root.at.abs() { fail Refusal.too_close }
+  }
+
+  roots
+}
+
+fn zeros_of(factors: [Factor]) -> List<Zero> {
+  var zeros = List<Zero>()
+  for factor in factors {
+    points = aberth.solve(factor.polynomial) catch failure {
+      match failure {
+        :out_of_range => fail Refusal.out_of_range
+        :unsettled => fail Refusal.unsettled
+      }
+    }
+
+    for at in points { zeros.push(Zero { at, multiplicity: factor.multiplicity }) }
+  }
+
+  zeros.sorted_by(zero => (zero.at.re, zero.at.im))
+}
+
+// Returns the distance from a root to the next nearest. A lone root gets one that suits its size.
+pub fn Roots.gap(self, root: Int) -> F64 {
+  at = @distinct[root].at
+  if @distinct.size == 1 { return max(at.abs(), 1.0) }
+
+  var gap = F64.infinity()
+  for k, other in @distinct {
+    if k != root { gap = min(gap, at.distance(other.at)) }
+  }
+
+  gap
+}
+
+// Returns the index of the root that's nearest to z.
+pub fn Roots.nearest(self, z: Complex) -> Int {
+  @distinct.find_min_by(root => (z - root.at).abs_squared()) else panic("there's always a root")
+}

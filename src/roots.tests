@@ -1,0 +1,60 @@
+import ./formula { parse }
+
+fn listed(zeros: [Zero]) -> Text {
+  zeros.map(zero => "{zero.at.format(12)} ({zero.multiplicity})").join(", ")
+}
+
+fn roots_of(text: Str) -> Text { listed(find(parse(text)).distinct) }
+
+test "roots are listed from left to right" {
+  expect roots_of("2z - 1") == "0.5 (1)"
+  expect roots_of("z^3 - z") == "-1 (1), 0 (1), 1 (1)"
+  expect roots_of("z^3 - 1") == "-0.5 - 0.866025403784i (1), -0.5 + 0.866025403784i (1), 1 (1)"
+  expect roots_of("z^2 - 2i") == "-1 - i (1), 1 + i (1)"
+}
+
+test "a repeated root is listed once" {
+  expect roots_of("z^3 - 3z + 2") == "-2 (1), 1 (2)"
+  expect roots_of("(z - 0.1)^64") == "0.1 (64)"
+  expect roots_of("(z^2 - 2)^9 z^3") == "-1.41421356237 (9), 0 (3), 1.41421356237 (9)"
+}
+
+test "close roots and roots of very different sizes stay apart" {
+  expect roots_of("(z - 1)^2 (z - 1.000000001)") == "1 (2), 1.000000001 (1)"
+  expect roots_of("(z - 1e-40)(z - 1)(z + 1e40)") == "-1e+40 (1), 1e-40 (1), 1 (1)"
+}
+
+test "the roots of Wilkinson's polynomial are exact" {
+  wilkinson = List.filled_by(20, k => "(z - {k + 1})").join("")
+  expect find(parse(wilkinson)).distinct.map(root => root.at)
+    == List.filled_by(20, k => Complex(F64(k + 1), 0.0))
+}
+
+test "flat points are found with their multiplicities" {
+  expect listed(find(parse("z^5 - 1")).flat_points) == "0 (4)"
+  expect listed(find(parse("(z - 1)^3 (z + 3)")).flat_points) == "-2 (1)"
+}
+
+test "what floats can't show is refused" {
+  expect find(parse("0")) fails Refusal.constant
+  expect find(parse("z - z + 3")) fails Refusal.constant
+  expect find(parse("(z - 1)(z - 1 - 1e-12)")) fails Refusal.too_close
+  expect find(parse("(z - 1)^2 - 1e-60")) fails Refusal.too_close
+  expect find(parse("(z - 1)^2 (z - 1 - 1e-60)")) fails Refusal.too_close
+  expect find(parse("z - 1e200")) fails Refusal.out_of_range
+}
+
+type Coordinate = Int where -3 <= it <= 3
+type Planted = List<(Coordinate, Coordinate)> where 1 <= it.size <= 8
+
+test "planted roots are each found once, with the number of times that they were planted" (
+  planted: Planted,
+) {
+  found = find(parse(planted.map(((re, im)) => "(z - ({re} + {im}i) / 7)").join(""))).distinct
+  expect found.size == Set.of(planted).size
+  for (re, im) in planted {
+    at = Complex(F64(re), F64(im)) / 7.0
+    root = found.first_where(root => root.at.distance(at) < 1e-15) else panic("a root is missing")
+    expect root.multiplicity == planted.count(other => other == (re, im))
+  }
+}
