@@ -9,8 +9,8 @@ pub data Zero { at: Complex, multiplicity: Int }
 pub type Roots {
   // Each root appears once, from left to right and then from bottom to top.
   pub readonly distinct: List<Zero>,
-  // The other points where the derivative is zero.
-  pub readonly flat_points: List<Zero>,
+  // The other points where the derivative is zero, with repeats. They're one fewer than `distinct`.
+  pub readonly flat_points: List<Complex>,
   pub readonly degree: Int,
   pub readonly is_real: Bool,
 }
@@ -29,9 +29,10 @@ pub fn find(whole: Polynomial) -> Roots {
   if whole.degree() < 1 { fail Refusal.constant }
 
   factors = factoring.square_free_factors(whole)
+  flat_zeros = zeros_of(factoring.square_free_factors(factoring.flat_part(whole, factors)))
   roots = Roots {
     distinct: zeros_of(factors),
-    flat_points: zeros_of(factoring.square_free_factors(factoring.flat_part(whole, factors))),
+    flat_points: flat_zeros.flat_map(zero => List.filled(zero.multiplicity, zero.at)),
     degree: whole.degree(),
     is_real: whole.monic().is_real(),
   }

@@ -31,8 +31,8 @@ test "the roots of Wilkinson's polynomial are exact" {
 }
 
 test "flat points are found with their multiplicities" {
-  expect listed(find(parse("z^5 - 1")).flat_points) == "0 (4)"
-  expect listed(find(parse("(z - 1)^3 (z + 3)")).flat_points) == "-2 (1)"
+  expect find(parse("z^5 - 1")).flat_points == List.filled(4, complex.zero)
+  expect find(parse("(z - 1)^3 (z + 3)")).flat_points == [Complex(-2.0, 0.0)]
 }
 
 test "what floats can't show is refused" {

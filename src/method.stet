@@ -1,0 +1,90 @@
+// The root-finding methods. A step is worked out from the roots and not from the coefficients,
+// whose sum is mostly rounding noise near a repeated root.
+import ./complex { Complex }
+import ./roots { Roots }
+
+// Both methods step by 1 / (p'/p - bend p''/p').
+pub table Kind | title: Str | bend: F64 {
+  newton       | "Newton"   | 0.0
+  halley       | "Halley"   | 0.5
+}
+
+// Every step is multiplied by this. With a real part of 0 or less, no root could attract a guess.
+pub type Damping = Complex where it.re > 0.0
+
+pub data Method { kind: Kind, damping: Damping = complex.one }
+
+pub data Step {
+  size: Complex,  // The next guess is this much less.
+  stretch: F64,   // The step multiplies a small error in the guess by this.
+}
+
+pub fn Method.title(self) -> Text {
+  if @damping == complex.one { return @kind.title }
+
+  "{@kind.title}, damped by {@damping.format(12)}"
+}
+
+// z mustn't be a root. If the method divides by zero there, the step's size isn't finite.
+pub fn Method.step(self, roots: Roots, z: Complex) -> Step {
+  var slope = Complex(F64(roots.degree), 0.0)  // p'/p
+  var curve = complex.zero                     // p''/p'
+  var curve_fall = complex.zero                // -(p''/p')'
+  for k, root in roots.distinct {
+    inverse = (z - root.at).reciprocal()
+    slope = slope * inverse
+    curve += inverse * F64(root.multiplicity - 1)
+    curve_fall += inverse * inverse * F64(root.multiplicity - 1)
+
+    // Taking the roots and the flat points in turn keeps the product from overflowing.
+    flat = roots.flat_points.get(k) else continue
+    offset = z - flat
+    if offset.abs_squared() == 0.0 { return @step_at_flat_point() }
+
+    flat_inverse = offset.reciprocal()
+    slope = slope * offset
+    curve += flat_inverse
+    curve_fall += flat_inverse * flat_inverse
+  }
+
+  undamped = (slope - curve * @kind.bend).reciprocal()
+  size = @damping * undamped
+  divisor_rise = slope * (curve - slope) + curve_fall * @kind.bend
+  Step {
+    // Rounding mustn't lift a real guess off the real line, to roots that it can never reach.
+    size: if roots.is_real and @damping.im == 0.0 and z.im == 0.0 {
+      Complex(size.re, 0.0)
+    } else {
+      size
+    },
+    stretch: (complex.one + divisor_rise * undamped * size).abs(),
+  }
+}
+
+// Newton's method divides by the slope, and Halley's multiplies by it.
+fn Method.step_at_flat_point(self) -> Step {
+  match @kind {
+    :newton => Step { size: Complex(F64.infinity(), 0.0), stretch: F64.infinity() }
+    :halley => Step { size: complex.zero, stretch: 1.0 }
+  }
+}
+
+// Returns a distance from the root within which every guess converges to it. It's 0 if the root
+// doesn't attract this method, since a guess can pass very close to such a root and leave again.
+//
+// At a distance e from a root of multiplicity m, let u be e times the sum of 1 / distance over the
+// other roots. While u <= 1/4, an undamped step covers a share of e that's within 2u of `share`. So
+// a step multiplies e by at most rate + 2u |damping|, which is below 1 for u <= slack.
+pub fn Method.safe_radius(self, roots: Roots, root: Int) -> F64 {
+  multiplicity = roots.distinct[root].multiplicity
+  share = match @kind {
+    :newton => 1.0 / F64(multiplicity)
+    :halley => 2.0 / F64(multiplicity + 1)
+  }
+
+  rate = complex.one.distance(@damping * share)
+  if rate >= 1.0 { return 0.0 }
+
+  slack = (1.0 - rate) / (4.0 * @damping.abs())
+  roots.gap(root) * slack / (F64(roots.degree - multiplicity) + slack)
+}

@@ -1,0 +1,58 @@
+import ./formula { parse, parse_number }
+import ./textbook { Textbook }
+
+fn roots_of(text: Str) -> Roots { roots.find(parse(text)) }
+
+expect Method { kind: :halley }.title() == "Halley"
+expect Method { kind: :newton, damping: Complex(0.5, 0.0) }.title() == "Newton, damped by 0.5"
+
+test "a step and its stretch are the textbook's" {
+  text = each(textbook.polynomials)
+  method = Method { kind: each(Kind.all), damping: parse_number(each(textbook.dampings)) }
+  book = Textbook(parse(text))
+  found = roots_of(text)
+  for k in 1..40 {
+    z = complex.polar(F64(k) / 13.0, F64(k))
+    step = method.step(found, z)
+    expect (z - step.size).distance(book.next(method, z)) < 1e-10 * step.size.abs()
+
+    nudge = Complex(1e-6, 0.0)
+    stretch = book.next(method, z + nudge).distance(book.next(method, z - nudge)) / 2e-6
+    expect step.stretch.is_near(stretch, 1e-5 * (1.0 + stretch))
+  }
+}
+
+test "a step is accurate beside a repeated root, and where the graph is nearly flat" {
+  newton = Method { kind: :newton }
+  offset = F64(2).powi(-40)
+  beside = newton.step(roots_of("(z - 1)^9 (z + 1)"), Complex(1.0 + offset, 0.0))
+  expect beside.size.re.is_near(offset / 9.0, 1e-24)
+  expect newton.step(roots_of("z^20 - 1"), Complex(0.1, 0.0)).size.re.is_near(-5e17, 1e5)
+}
+
+test "where the slope is zero, Newton divides by zero and Halley stands still" {
+  expect not Method { kind: :newton }.step(roots_of("z^2 - 1"), complex.zero).size.is_finite()
+  expect Method { kind: :halley }.step(roots_of("z^2 - 1"), complex.zero).size == complex.zero
+}
+
+test "every step within the safe radius comes closer to the root" {
+  found = roots_of(each(textbook.polynomials + ["(z - 1)^2 (z - 1.01)^30", "z^40 - 1"]))
+  damping = parse_number(each(textbook.dampings + ["0.01", "1.99", "0.1 + 0.4i", "3.5"]))
+  method = Method { kind: each(Kind.all), damping }
+  for k, root in found.distinct {
+    radius = method.safe_radius(found, k)
+    if radius == 0.0 { continue }
+
+    for angle in 0..24 {
+      z = root.at + complex.polar(radius, F64(angle))
+      expect (z - method.step(found, z).size).distance(root.at) < z.distance(root.at)
+    }
+  }
+}
+
+test "a root that repels has no safe radius" {
+  found = roots_of("z (z - 1)^2")
+  overshooting = Method { kind: :newton, damping: Complex(2.5, 0.0) }
+  expect overshooting.safe_radius(found, 0) == 0.0
+  expect overshooting.safe_radius(found, 1) > 0.0
+}
