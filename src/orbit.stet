@@ -1,0 +1,116 @@
+// Follows one starting guess until it's clear how it ends.
+import ./complex { Complex }
+import ./method { Method }
+import ./roots { Roots }
+
+pub type StepLimit = Int where 1 <= it <= 100_000
+
+pub table Doubt | label: Str {
+  ran_away      | "ran away"
+  out_of_steps  | "out of steps"
+  rounding      | "lost to rounding"
+}
+
+// A root is given by its index in `Roots.distinct`.
+pub type Ending = root(Int) | undecided(Doubt)
+
+// The path holds the start, and then the guess after each step.
+pub data Orbit { path: List<Complex>, ending: Ending }
+
+data Target { gap: F64, safe_radius: F64 }
+
+pub type Solver {
+  pub readonly roots: Roots,
+  pub readonly method: Method,
+  pub readonly max_steps: StepLimit,
+  targets: List<Target>,
+}
+  claim @targets.size == @roots.distinct.size
+  claim every k in 0..@targets.size {
+    identical(@targets[k].safe_radius, @method.safe_radius(@roots, k))
+  }
+
+// A guess has arrived when it's this share of the way from its root to the next one, or has as
+// many digits of the root as a float can be relied on for.
+const arrival_share = 1e-8
+const arrival_precision = 1e-12
+
+// A guess is lost when rounding may have moved it by this share of the distances around it.
+const lost_share = 0.01
+const noise_share = 4.0 * F64.epsilon()
+
+// A guess that's flung far may still come back, so it's followed for as long as floats can hold it.
+// It has run away if it ends up this many times farther out than it began.
+const runaway_factor = 1000.0
+const overflow_size = 1e140
+
+pub fn Solver.new(roots: Roots, method: Method, max_steps: StepLimit) -> Solver {
+  targets = List.filled_by(roots.distinct.size, k => {
+    Target { gap: roots.gap(k), safe_radius: method.safe_radius(roots, k) }
+  })
+
+  Solver { roots, method, max_steps, targets }
+}
+
+// Whether `path` is what the method does from `start`.
+pub spec fn Solver.takes(self, start: Complex, path: [Complex]) -> Bool {
+  path.size >= 1 and identical(path[0], start) and every k in 1..path.size {
+    identical(path[k], path[k - 1] - @method.step(@roots, path[k - 1]).size)
+  }
+}
+
+pub fn Solver.follow(self, start: Complex) -> Orbit {
+  claim @takes(start, result.path)
+
+  // A guess is only said to reach a root if it ends within that root's safe radius.
+  claim if result.ending is :root(k) {
+    0 <= k < @roots.distinct.size
+      and result.path[result.path.size - 1].distance(@roots.distinct[k].at)
+        <= @method.safe_radius(@roots, k)
+  }
+
+  var path: List<Complex> = [start]
+
+  // This estimates how far rounding has taken the guess from its true path. On the border between
+  // two basins the true path never converges, and only rounding would tip it into one of them.
+  var drift = 0.0
+  loop {
+    z = path[path.size - 1]
+    nearest = @roots.nearest(z)
+    distance = z.distance(@roots.distinct[nearest].at)
+    if @has_arrived(nearest, distance, drift) { return Orbit { path, ending: :root(nearest) } }
+
+    // A guess that's exactly on a root here is on one that repels, so its drift decides the rest.
+    is_reliable = distance > 0.0 and drift <= lost_share * (distance + @targets[nearest].gap)
+    if not is_reliable { return @undecided(path, :rounding) }
+    if path.size > @max_steps { return @undecided(path, :out_of_steps) }
+
+    step = @method.step(@roots, z)
+    next = z - step.size
+    if not (next.abs() < overflow_size) { return Orbit { path, ending: :undecided(:ran_away) } }
+
+    noise = noise_share * (z.abs() + distance)
+    drift =
+      step.stretch * (drift + noise) + noise + noise_share * F64(@roots.degree) * step.size.abs()
+    path.push(next)
+  }
+}
+
+fn Solver.has_arrived(self, root: Int, distance: F64, drift: F64) -> Bool {
+  target = @targets[root]
+  distance <= target.safe_radius
+    and drift <= target.safe_radius - distance
+    and (distance <= arrival_share * target.gap
+      or distance <= arrival_precision * @roots.distinct[root].at.abs())
+}
+
+fn Solver.undecided(self, take path: List<Complex>, doubt: Doubt) -> Orbit {
+  center = @roots.distinct[0].at
+  var reach = max(center.distance(path[0]), @targets[0].gap)
+  for root in @roots.distinct { reach = max(reach, center.distance(root.at)) }
+
+  is_far = center.distance(path[path.size - 1]) > runaway_factor * reach
+  Orbit { path, ending: :undecided(if is_far { :ran_away } else { doubt }) }
+}
+
+pub fn Orbit.steps(self) -> Int { @path.size - 1 }

@@ -1,0 +1,92 @@
+import ./formula { parse, parse_number }
+import ./method { Kind }
+import ./textbook { Textbook }
+
+fn solver(
+  text: Str,
+  kind: Kind = :newton,
+  damping: Str = "1",
+  max_steps: StepLimit = 500,
+) -> Solver {
+  Solver(roots.find(parse(text)), Method { kind, damping: parse_number(damping) }, max_steps)
+}
+
+fn Solver.ending(self, start: Str) -> Ending { @follow(parse_number(start)).ending }
+
+test "Newton finds the square root of 2 as in the textbook" {
+  orbit = solver("z^2 - 2").follow(complex.one)
+  expect orbit.path.map(z => z.format(6)) == ["1", "1.5", "1.41667", "1.41422", "1.41421"]
+  expect orbit.ending == :root(1)
+}
+
+test "a nearby guess needn't find the nearest root" {
+  expect solver("z^3 - z").ending("0.5") == :root(0)
+  expect solver("z^3 - z", :halley).ending("0.55") == :root(1)
+}
+
+test "a start on a root takes no steps" {
+  orbit = solver("z^2 - 1", each(Kind.all), each("1", "3")).follow(complex.one)
+  expect orbit.ending == :root(1)
+  expect orbit.steps() == 0
+}
+
+test "a repeated root is reached, and so is one of two close roots" {
+  expect solver("(z - 1)^12 (z + 1)", each(Kind.all)).ending("2 + i") == :root(1)
+  expect solver("(z - 1)(z - 1.000000001)", damping: "0.5").ending("2") == :root(1)
+}
+
+test "the step limit is exact" {
+  expect solver("z^2 - 2", max_steps: 4).ending("1") == :root(1)
+  orbit = solver("z^2 - 2", max_steps: 3).follow(complex.one)
+  expect orbit.ending == :undecided(:out_of_steps)
+  expect orbit.steps() == 3
+}
+
+test "a guess runs away if it divides by zero or keeps overshooting, but not if it comes back" {
+  expect solver("z^2 + 1").ending("1") == :undecided(:ran_away)
+  expect solver("z^3 - 1", damping: each("6.5", "100")).ending("2 + i") == :undecided(:ran_away)
+  expect solver("z^3 - 1").ending("1e-6") == :root(2)
+}
+
+test "passing very close to a root that repels isn't converging" {
+  overshooting = solver("z^2 - 1", damping: each("2", "2.01", "2.5", "1 + 1.1i"))
+  expect overshooting.ending(each("1 + 1e-9", "1 + 1e-13i", "0.3 + i")) is not :root(_)
+}
+
+// Each of these lines is a mirror of the roots, and has none on it. The true path can't leave it.
+test "rounding doesn't tip a guess off the border between two basins" {
+  (text, origin, direction) = each(
+    ("z^2 + 1", "0", "1"),
+    ("z^4 + z + 1", "0", "1"),
+    ("z^4 - 1", "0", "1 + i"),
+    ("(z^2 - 2)(z^2 - 3)", "0", "i"),
+    ("(z - 1)(z - 2i)", "0.5 + i", "2 + i"),
+  )
+  mirrored = solver(text, each(Kind.all), each("1", "0.5"), max_steps: 5000)
+  for k in -40..40 {
+    expect mirrored.ending("{origin} + ({direction}) * ({k}/16)") is not :root(_)
+  }
+}
+
+test "a guess that's said to reach a root reaches it under the textbook's method" {
+  text = each(textbook.polynomials)
+  tested = solver(text, each(Kind.all), each(textbook.dampings))
+  book = Textbook(parse(text))
+  var arrivals = 0
+  for k in 1..=100 {
+    var z = complex.polar(F64(k) / 40.0, F64(k))
+    orbit = tested.follow(z)
+    :root(root) = orbit.ending else continue
+    arrivals += 1
+
+    // The textbook's arithmetic is only noise within about 1e-5 of a triple root.
+    at = tested.roots.distinct[root].at
+    for _ in 0..orbit.steps() + 200 {
+      if z.distance(at) > 1e-3 { z = book.next(tested.method, z) }
+    }
+
+    expect z.distance(at) <= 1e-3
+  }
+
+  expect arrivals >= 90
+}
