@@ -1,5 +1,6 @@
 // Follows one starting guess until it's clear how it ends.
 import ./complex { Complex }
+import ./cycle { Cycle }
 import ./method { Method }
 import ./roots { Roots }
 
@@ -12,9 +13,9 @@ pub table Doubt | label: Str {
 }
 
 // A root is given by its index in `Roots.distinct`.
-pub type Ending = root(Int) | undecided(Doubt)
+pub type Ending = root(Int) | cycle(Cycle) | undecided(Doubt)
 
-// The path holds the start, and then the guess after each step.
+// The path holds the start, and then the guess after each step. It goes around a cycle once.
 pub data Orbit { path: List<Complex>, ending: Ending }
 
 data Target { gap: F64, safe_radius: F64 }
@@ -69,7 +70,7 @@ pub fn Solver.follow(self, start: Complex) -> Orbit {
         <= @method.safe_radius(@roots, k)
   }
 
-  var path: List<Complex> = [start]
+  var path: List<Complex> = [start], landmark = 0
 
   // This estimates how far rounding has taken the guess from its true path. On the border between
   // two basins the true path never converges, and only rounding would tip it into one of them.
@@ -93,7 +94,24 @@ pub fn Solver.follow(self, start: Complex) -> Orbit {
     drift =
       step.stretch * (drift + noise) + noise + noise_share * F64(@roots.degree) * step.size.abs()
     path.push(next)
+
+    if step.size == complex.zero { return Orbit { path, ending: :cycle(cycle.of([z])) } }
+    if cycle.detect(path, landmark, guess => @next(guess)) is some(trap) {
+      path.truncate(trap.first_lap_end(path))
+      return Orbit { path, ending: :cycle(trap) }
+    }
+
+    landmark = cycle.next_landmark(landmark, path.size - 1)
   }
+}
+
+fn Solver.next(self, z: Complex) -> Complex { z - @method.step(@roots, z).size }
+
+// Lists a cycle's points in the order that they're visited.
+pub fn Solver.points(self, trap: Cycle) -> List<Complex> {
+  var points: List<Complex> = [trap.anchor]
+  for k in 1..trap.period { points.push(@next(points[k - 1])) }
+  points
 }
 
 fn Solver.has_arrived(self, root: Int, distance: F64, drift: F64) -> Bool {

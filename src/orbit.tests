@@ -90,3 +90,65 @@ test "a guess that's said to reach a root reaches it under the textbook's method
 
   expect arrivals >= 90
 }
+
+fn Solver.cycle_from(self, start: Str) -> Cycle {
+  :cycle(trap) = @ending(start) else panic("{start} isn't caught in a cycle")
+  trap
+}
+
+fn Solver.listed(self, trap: Cycle) -> List<Text> {
+  @points(trap).map(z => z.format(6, scale: 1.0))
+}
+
+test "a cycle is the same one wherever it's entered" {
+  trapped = solver("z^3 - 2z + 2")
+  trap = trapped.cycle_from(each("0", "1", "0.1 + 0.02i", "1.01"))
+  expect trapped.listed(trap) == ["0", "1"]
+  expect trap.is_same(trapped.cycle_from("0"))
+}
+
+test "a cycle's path stops after one lap" {
+  expect solver("z^3 - 2z + 2").follow(complex.zero).steps() == 2
+}
+
+test "two cycles of one period are told apart" {
+  // With this damping each step takes z to 1/z.
+  swapping = solver("z^2 - 1", damping: "2")
+  expect swapping.cycle_from("2").is_same(swapping.cycle_from("0.5"))
+  expect not swapping.cycle_from("2").is_same(swapping.cycle_from("3"))
+}
+
+test "a cycle that repels holds a guess that starts on it, but not one beside it" {
+  repelling = solver("z^3 - 5z")
+  expect repelling.listed(repelling.cycle_from("1")) == ["-1", "1"]
+  expect repelling.ending("1 + 1e-11") is :root(_)
+}
+
+test "Halley's method is stuck where the slope is zero" {
+  expect solver("z^2 - 1", :halley).cycle_from("0").period == 1
+}
+
+test "slow progress isn't a cycle" {
+  slow = solver("z^2 - 1", damping: each("1e-12", "1e-30", "1.9999"))
+  expect slow.ending("1.001") == :undecided(:out_of_steps)
+}
+
+test "a cycle has its shortest period, and is a cycle of the textbook's method too" {
+  // As the constant changes, the trap's period doubles and its pull weakens and changes sign.
+  var periods = Set<Int>()
+  for k in -200..50 {
+    text = "z^3 - 2z + 2 + {k}/2000"
+    tested = solver(text, max_steps: 5000)
+    :cycle(trap) = tested.ending("0") else continue
+    periods.add(trap.period)
+
+    book = Textbook(parse(text))
+    var z = trap.anchor
+    for step in 1..=trap.period {
+      z = book.next(tested.method, z)
+      expect (z.distance(trap.anchor) < 1e-6) == (step == trap.period)
+    }
+  }
+
+  expect periods.has(2) and periods.has(4)
+}

@@ -1,0 +1,72 @@
+// Notices when a path has begun to repeat itself.
+import ./complex { Complex }
+
+pub data Cycle {
+  period: Int,
+  anchor: Complex,  // one of its points, and the same one wherever the cycle was entered
+  width: F64,       // the length of the step that leads to the anchor
+}
+
+// These are shares of a step's length, so that a guess that's creeping along, or spiraling slowly
+// into a root, isn't taken for one that has come back.
+const return_share = 1e-9
+const match_share = 1e-5
+
+// A gap this small beside the guess itself is only rounding.
+const noise_share = 1e-12
+
+// Returns the step whose guess the later ones are compared with. As in Brent's algorithm, it moves
+// on less and less often, so that a cycle of any period is noticed in the end.
+pub fn next_landmark(landmark: Int, steps: Int) -> Int {
+  if steps - landmark > landmark / 4 + 4 { steps } else { landmark }
+}
+
+// Returns the cycle that the path is caught in, if it has just come back to the landmark.
+pub fn detect(path: [Complex], landmark: Int, next: fn(Complex) -> Complex) -> Cycle? {
+  require 0 <= landmark < path.size - 1
+
+  z = path[path.size - 1]
+  stride = z.distance(path[path.size - 2])
+  gap = z.distance(path[landmark])
+  if stride == 0.0 or gap > return_share * stride { return none }
+
+  var lap: List<Complex> = [z]
+  for k in 0..path.size - 1 - landmark { lap.push(next(lap[k])) }
+
+  // If the gap grows, the guess is only passing a cycle that repels it.
+  if not (z.distance(lap[lap.size - 1]) <= max(gap, noise_share * (z.abs() + stride))) {
+    return none
+  }
+
+  // A guess that closes in from alternate sides comes back closer after two laps than after one.
+  period =
+    1 + (lap[1..].find_where(later => later.distance(z) <= match_share * stride) else lap.size - 2)
+  of(lap[..period])
+}
+
+pub fn of(points: [Complex]) -> Cycle {
+  // The odd slant avoids ties between points that mirror each other.
+  first = points.find_min_by(z => z.re + 0.318_309 * z.im) else panic("a cycle has a point")
+  anchor = points[first]
+  Cycle {
+    period: points.size,
+    anchor,
+    width: anchor.distance(points[(first + points.size - 1) % points.size]),
+  }
+}
+
+pub fn Cycle.is_same(self, other: Cycle) -> Bool {
+  @period == other.period and @anchor.distance(other.anchor) <= match_share * @width
+}
+
+// Returns how much of the path it takes to reach this cycle and go around it once.
+pub fn Cycle.first_lap_end(self, path: [Complex]) -> Int {
+  claim min(1, path.size) <= result <= path.size
+  require @period >= 1
+
+  for k in @period..path.size {
+    if path[k].distance(path[k - @period]) <= match_share * @width { return k + 1 }
+  }
+
+  path.size
+}
