@@ -78,3 +78,10 @@ pub fn Roots.gap(self, root: Int) -> F64 {
 pub fn Roots.nearest(self, z: Complex) -> Int {
   @distinct.find_min_by(root => (z - root.at).abs_squared()) else panic("there's always a root")
 }
+
+// Returns the root that's nearest to z, if it's nearer than `root` by more than rounding.
+pub fn Roots.nearer_than(self, root: Int, z: Complex) -> Int? {
+  nearest = @nearest(z)
+  is_nearer = z.distance(@distinct[nearest].at) < (1.0 - 1e-12) * z.distance(@distinct[root].at)
+  if is_nearer { nearest } else { none }
+}

@@ -1,0 +1,42 @@
+import ./complex { Complex }
+import ./formula { parse }
+import ./method { Method }
+import ./roots
+import ./view { Side }
+
+fn newton(text: Str, side: Side, damping: F64 = 1.0) -> Basins {
+  method = Method { kind: :newton, damping: Complex(damping, 0.0) }
+  Basins(Solver(roots.find(parse(text)), method, 500), View {
+    center: complex.zero,
+    radius: 2.0,
+    side,
+  })
+}
+
+test "a quadratic's basins are half planes, and their border belongs to neither" {
+  basins = newton("z^2 - 1", 11)
+  expect basins.counts.by_root == [55, 55]
+  expect basins.counts.cycles + basins.counts.undecided == 11
+  expect basins.count_strays() == 0
+  expect basins.pixels[0].ending == :root(0)
+}
+
+test "the diagonals of z^4 - 1 never converge" {
+  basins = newton("z^4 - 1", 30)
+  expect basins.counts == Counts { by_root: [210, 210, 210, 210], cycles: 0, undecided: 60 }
+  expect Doubt.all.sum(doubt => basins.count_doubt(doubt)) == 60
+  expect basins.count_strays() > 0
+}
+
+test "all the pixels of one trap are counted together" {
+  basins = newton("z^3 - 2z + 2", 80)
+  [trap] = basins.traps() else panic("expected one trap")
+  expect trap.cycle.period == 2
+  expect trap.pixels == basins.counts.cycles
+}
+
+test "countless different cycles are all counted, but not all listed" {
+  basins = newton("z^2 - 1", 20, damping: 2.0)
+  expect basins.counts == Counts { by_root: [0, 0], cycles: 400, undecided: 0 }
+  expect basins.traps().size == max_traps
+}
