@@ -1,0 +1,97 @@
+// The command line, and the checks on what's typed there.
+import cli
+import scan
+import ./complex { Complex }
+import ./formula
+import ./method { Damping, Kind, Method }
+import ./orbit { StepLimit }
+import ./roots
+import ./study { Request }
+import ./view { Side, View }
+
+// Colors every starting guess by the root that it reaches. Write the polynomial in quotes, as in
+// "z^3 - 2z + 2" or "(z - 1)^2 (z + 0.5i)".
+pub data Options {
+  polynomial: cli.AnyText,
+  methods: List<Text>,  // newton or halley, or a damped one such as newton:0.5
+  starts: List<cli.AnyText>,  // trace the path from this guess, such as 0.3+0.2i
+  center: cli.AnyText?,  // the middle of the maps; by default they frame the roots and the traces
+  radius: cli.AnyText?,  // the distance from the middle to each edge
+  size: Side = 480,  // pixels along each side of a map
+  steps: StepLimit = 500,  // give up on a guess after this many steps
+}
+
+pub Options is cli.Cli {
+  polynomial as "POLYNOMIAL",
+  methods as "-m --method METHOD",
+  starts as "-t --trace Z",
+  center as "-c --center Z",
+  radius as "-r --radius R",
+  size as "-s --size N",
+  steps as "--steps N"
+}
+
+pub data Mistake { message: Text }
+
+const default_methods: List<Method> = [
+  Method { kind: :newton },
+  Method { kind: :halley },
+  Method { kind: :newton, damping: Complex(0.5, 0.0) },
+]
+
+pub fn Options.request(self) -> Request {
+  methods = if @methods.is_empty() {
+    default_methods
+  } else {
+    @methods.map(text => read_method(text))
+  }
+
+  starts = @starts.map(text => read_number("--trace", text.text()))
+  center = @center.map(text => read_number("--center", text.text()))
+  radius = @radius.map(text => read_radius(text.text()))
+
+  title = @polynomial.text()
+  polynomial = formula.parse(title) catch e { fail misread("the polynomial", title, e) }
+  found = roots.find(polynomial) catch refusal { fail Mistake { message: refusal.message } }
+
+  framed = view.framing(found.distinct.map(root => root.at) + starts, center, radius, @size)
+  if framed.radius / F64(framed.side) < 1e-15 * framed.center.abs() {
+    fail Mistake { message: "the pixels are too close together for floating point; raise --radius" }
+  }
+
+  Request { title, roots: found, view: framed, methods, max_steps: @steps, starts }
+}
+
+fn read_method(text: Str) -> Method {
+  (name, factor) = text.cut(':')
+  kind = Kind.from_name(name.lower_ascii()) else fail Mistake {
+    message: "--method must be newton or halley, with a factor to damp it, as in newton:0.5",
+  }
+
+  damping = Damping.of(read_number("the damping factor", factor else "1"))
+    else fail Mistake { message: "a damping factor's real part must be above 0" }
+  Method { kind, damping }
+}
+
+fn read_radius(text: Str) -> F64 {
+  radius = read_number("--radius", text)
+  if radius.re <= 0.0 or radius.im != 0.0 {
+    fail Mistake { message: "--radius must be a real number above 0" }
+  }
+
+  radius.re
+}
+
+// The range keeps the square of every distance far from overflow and underflow.
+fn read_number(what: Str, text: Str) -> Complex {
+  number = formula.parse_number(text) catch e { fail misread(what, text, e) }
+  if not [number.re, number.im].all(part => part == 0.0 or 1e-100 <= part.abs() <= 1e100) {
+    fail Mistake { message: "each part of {what} must be 0, or from 1e-100 to 1e100 in size" }
+  }
+
+  number
+}
+
+fn misread(what: Str, text: Str, error: scan.ParseError) -> Mistake {
+  Mistake { message: "can't read {what} \"{text}\" at column {error.column}: {error.message}" }
+}

@@ -1,0 +1,131 @@
+// Puts a study into words.
+import unicode
+import ./basins { Basins }
+import ./complex { Complex }
+import ./cycle { Cycle }
+import ./orbit { Doubt, Ending, Solver }
+import ./roots { Roots }
+import ./study { Request, Study }
+
+// A line of a map's counts. `ending` stands for the pixels that it counts, if they look alike.
+pub data Row { label: Text, pixels: Int, ending: Ending?, is_detail: Bool = false }
+
+pub const max_listed_traps = 4
+const max_listed_points = 4
+
+pub fn text(study: Study) -> Text {
+  request = study.request
+  var out = "Roots of {request.title}\n"
+  for k in 0..request.roots.distinct.size {
+    out += "  root {k + 1} = {root_value(request.roots, k)}\n"
+  }
+
+  out += "\n{setting(request)}\n"
+  for map in study.maps {
+    out += "\n{map.solver.method.title()}\n{count_table(map)}  {strays(map)}\n"
+  }
+
+  out
+}
+
+pub fn root_value(roots: Roots, k: Int) -> Text {
+  root = roots.distinct[k]
+  value = root.at.format(digits_for(root.at, roots.gap(k)))
+  if root.multiplicity == 1 { value } else { "{value} (multiplicity {root.multiplicity})" }
+}
+
+// Returns enough digits to tell z from a number that's `detail` away.
+pub fn digits_for(z: Complex, detail: F64) -> Int {
+  ((z.abs() / detail).log10().ceil() + 3.0).to_int_clamped(6, 17)
+}
+
+pub fn setting(request: Request) -> Text {
+  view = request.view
+  center = view.center.format(digits_for(view.center, view.radius))
+  radius = Complex(view.radius, 0.0).format(6)
+  limit = request.max_steps.with_noun("step", "steps")
+  "{view.side} x {view.side} guesses, center {center}, radius {radius}, at most {limit} each"
+}
+
+// The rows that aren't details add up to the map's size.
+pub fn rows(map: Basins) -> List<Row> {
+  claim result.sum(row => if row.is_detail { 0 } else { row.pixels })
+    == map.view.side * map.view.side
+
+  var all = List<Row>()
+  for k, pixels in map.counts.by_root {
+    invariant all.sum(row => if row.is_detail { 0 } else { row.pixels })
+      == map.counts.by_root[..k].sum()
+
+    note = if map.solver.method.safe_radius(map.solver.roots, k) > 0.0 {
+      ""
+    } else {
+      " (doesn't attract)"
+    }
+
+    all.push(Row { label: "root {k + 1}{note}", pixels, ending: :root(k) })
+  }
+
+  all.push(Row { label: "cycles", pixels: map.counts.cycles, ending: none })
+  all += trap_details(map)
+  all.push(Row { label: "undecided", pixels: map.counts.undecided, ending: none })
+  all + doubt_details(map)
+}
+
+fn trap_details(map: Basins) -> List<Row> {
+  claim every row in result { row.is_detail }
+
+  var details = List<Row>(), unlisted = map.counts.cycles
+  traps = map.traps()
+  for trap in traps.first_items(max_listed_traps) {
+    details.push(detail(cycle_label(map.solver, trap.cycle), trap.pixels, :cycle(trap.cycle)))
+    unlisted -= trap.pixels
+  }
+
+  if unlisted > 0 { details.push(detail("other cycles", unlisted, none)) }
+
+  details
+}
+
+fn doubt_details(map: Basins) -> List<Row> {
+  claim every row in result { row.is_detail }
+
+  var details = List<Row>()
+  for doubt in Doubt.all {
+    pixels = map.count_doubt(doubt)
+    if pixels > 0 { details.push(detail(doubt.label, pixels, :undecided(doubt))) }
+  }
+
+  details
+}
+
+fn detail(label: Str, pixels: Int, ending: Ending?) -> Row {
+  Row { label, pixels, ending, is_detail: true }
+}
+
+fn cycle_label(solver: Solver, cycle: Cycle) -> Text {
+  digits = digits_for(cycle.anchor, cycle.width) - 2
+  points = solver.points(cycle).map(z => z.format(digits, scale: cycle.width))
+  more = if points.size > max_listed_points { " → …" } else { "" }
+  "period {cycle.period}: {points.first_items(max_listed_points).join(" → ")}{more}"
+}
+
+fn count_table(map: Basins) -> Text {
+  total = Row { label: "total", pixels: map.view.pixel_count(), ending: none }
+  cells = (rows(map) + [total]).map(row => {
+    indent = if row.is_detail { "    " } else { "  " }
+    line: List<Text> = ["{indent}{row.label}", row.pixels.with_commas(), share(row.pixels, map)]
+    line
+  })
+
+  unicode.format_table(cells, [:left, :right, :right])
+}
+
+pub fn share(pixels: Int, map: Basins) -> Text {
+  percent = (100.0 * F64(pixels) / F64(map.view.pixel_count())).to_fixed(1)
+  if pixels > 0 and percent == "0.0" { "<0.1%" } else { "{percent}%" }
+}
+
+pub fn strays(map: Basins) -> Text {
+  "{share(map.count_strays(), map)} of guesses reach a root that isn't their nearest."
+}
