@@ -70,3 +70,37 @@ test "a mistake is explained" with scenarios {
     expect run_command("z -s 0").exit_code == 2
   })
 }
+
+fn last_lines(arguments: Str, count: Size) -> Text {
+  run_command("{arguments} -s 1").stdout.lines().last_items(count).join("\n")
+}
+
+test "a trace lists each guess, for each method" with scenarios {
+  with_tool(() => {
+    expect last_lines("z^2-2 -m newton -m halley -t 1", 7) == """
+      Trace A by Newton
+        1 reaches root 2 in 4 steps.
+        1 → 1.5 → 1.41667 → 1.41422 → 1.41421
+
+      Trace A by Halley
+        1 reaches root 2 in 3 steps.
+        1 → 1.4 → 1.41421 → 1.41421
+      """
+  })
+}
+
+test "a trace says how it ends" with scenarios {
+  with_tool(() => {
+    expect last_lines("z^3-z -m newton -t 0 -t 0.5", 3) == """
+      Trace B by Newton
+        0.5 reaches root 1 in 1 step, though root 2 was nearer.
+        0.5 → -1
+      """
+    expect last_lines("z^3-2z+2 -m newton -t 0", 2)
+      == "  0 circles forever, with period 2: 0 → 1.\n  0 → 1 → 0"
+    expect last_lines("z^2+1 -m newton -t 1", 2) == "  1 runs away after 1 step.\n  1 → 0"
+    expect last_lines("z^2+1 -m newton -t 2 --steps 2", 2)
+      == "  2 is still undecided after 2 steps.\n  2 → 0.75 → -0.291667"
+    expect run_command("z^2+1 -m newton -t 2 -s 1").stdout.contains("2 is lost to rounding after")
+  })
+}

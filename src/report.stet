@@ -3,7 +3,7 @@ import unicode
 import ./basins { Basins }
 import ./complex { Complex }
 import ./cycle { Cycle }
-import ./orbit { Doubt, Ending, Solver }
+import ./orbit { Doubt, Ending, Orbit, Solver }
 import ./roots { Roots }
 import ./study { Request, Study }
 
@@ -12,6 +12,7 @@ pub data Row { label: Text, pixels: Int, ending: Ending?, is_detail: Bool = fals
 
 pub const max_listed_traps = 4
 const max_listed_points = 4
+const line_width = 100
 
 pub fn text(study: Study) -> Text {
   request = study.request
@@ -23,6 +24,14 @@ pub fn text(study: Study) -> Text {
   out += "\n{setting(request)}\n"
   for map in study.maps {
     out += "\n{map.solver.method.title()}\n{count_table(map)}  {strays(map)}\n"
+  }
+
+  for k, start in request.starts {
+    for map in study.maps {
+      orbit = map.solver.follow(start)
+      out += "\nTrace {trace_name(k)} by {map.solver.method.title()}\n"
+      out += "  {verdict(map.solver, orbit)}\n{path_lines(map.solver.roots, orbit)}"
+    }
   }
 
   out
@@ -128,4 +137,43 @@ pub fn share(pixels: Int, map: Basins) -> Text {
 
 pub fn strays(map: Basins) -> Text {
   "{share(map.count_strays(), map)} of guesses reach a root that isn't their nearest."
+}
+
+// Traces are lettered A to Z, then AA, AB and so on, since the roots have the numbers.
+pub fn trace_name(index: Int) -> Text {
+  letter = Char(u8('A' + index % 26))
+  if index < 26 { "{letter}" } else { "{trace_name(index / 26 - 1)}{letter}" }
+}
+
+expect [0, 25, 26, 702].map(index => trace_name(index)) == ["A", "Z", "AA", "AAA"]
+
+pub fn verdict(solver: Solver, orbit: Orbit) -> Text {
+  start = orbit.path[0]
+  steps = orbit.steps().with_noun("step", "steps")
+  fate = match orbit.ending {
+    :root(root) => {
+      aside = solver.roots.nearer_than(root, start).map(k => ", though root {k + 1} was nearer")
+      "reaches root {root + 1} in {steps}{aside else ""}"
+    }
+    :cycle(cycle) => "circles forever, with {cycle_label(solver, cycle)}"
+    :undecided(:ran_away) => "runs away after {steps}"
+    :undecided(:out_of_steps) => "is still undecided after {steps}"
+    :undecided(:rounding) => "is lost to rounding after {steps}"
+  }
+
+  "{start.format(15)} {fate}."
+}
+
+fn path_lines(roots: Roots, orbit: Orbit) -> Text {
+  var lines = "", line = " "
+  for k, z in orbit.path {
+    // What's left when a step cancels nearly all of a guess is rounding noise.
+    stride = z.distance(orbit.path[max(k - 1, 0)])
+    guess = z.format(digits_for(z, roots.gap(roots.nearest(z))), scale: 1e-6 * stride)
+    if line.char_count() + guess.size + 3 > line_width { lines += "{replace(edit line, " ")}\n" }
+
+    line += if k == 0 { " {guess}" } else { " → {guess}" }
+  }
+
+  "{lines}{line}\n"
 }
