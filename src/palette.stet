@@ -1,0 +1,77 @@
+// Chooses each pixel's color. Only roots have hues, and everything else is a gray.
+import colors
+import ./basins { Basins }
+import ./complex
+import ./formula { max_degree }
+import ./orbit { Ending }
+
+pub data Rgb { red: u8, green: u8, blue: u8 }
+
+pub const shade_count = 24
+
+// 0 is for the fewest steps, and is the lightest.
+pub type Shade = Int where 0 <= it < shade_count
+
+pub fn Rgb.is_gray(self) -> Bool { @red == @green and @green == @blue }
+
+pub fn Rgb.hex(self) -> Text { "#{Int(@red).hex(2)}{Int(@green).hex(2)}{Int(@blue).hex(2)}" }
+
+// The method isn't a parameter, so a root has the same colors in every map.
+pub fn color(ending: Ending, shade: Shade) -> Rgb {
+  claim result.is_gray() == (ending is not :root(_))
+
+  match ending {
+    :root(root) => root_colors[root * shade_count + shade]
+    :cycle(_) => gray(u8(255 - 3 * shade))
+    :undecided(:out_of_steps) => gray(140)
+    :undecided(:rounding) => gray(90)
+    :undecided(:ran_away) => gray(0)
+  }
+}
+
+fn gray(level: u8) -> Rgb { Rgb { red: level, green: level, blue: level } }
+
+type Hued = Rgb where not it.is_gray()
+
+const root_colors: List<Hued> =
+  List.filled_by(max_degree * shade_count, k => mix(k / shade_count, k % shade_count))
+
+// In degrees. The first few are the easiest to tell apart, and later rounds fill the gaps.
+const hues = [245.0, 65.0, 155.0, 335.0, 110.0, 20.0, 290.0, 200.0]
+const hue_offsets = [0.0, 22.5, 11.25, 33.75, 5.625, 28.125, 16.875, 39.375]
+
+fn mix(root: Int, shade: Int) -> Hued {
+  round = root / hues.size
+  hue = hues[root % hues.size] + hue_offsets[round]
+  darkness = F64(shade) / F64(shade_count - 1)
+  chroma = (0.145 - 0.065 * darkness) * if round % 2 == 0 { 1.0 } else { 0.6 }
+  tint = complex.polar(chroma, hue.to_radians())
+  mixed = colors.oklab(0.82 - 0.5 * darkness, tint.re, tint.im)
+  Rgb { red: mixed.red(), green: mixed.green(), blue: mixed.blue() }
+}
+
+// The step counts that get the lightest and the darkest shade.
+pub data Shading { fewest: Int, most: Int } where 1 <= fewest < most
+
+// Fits one scale to all the maps, so that a darker map is a slower method. The fastest and slowest
+// half percent are left off its ends, or a few pixels would take up most of the shades.
+pub fn Shading.fit(maps: [Basins]) -> Shading {
+  var steps = List<Int>()
+  for map in maps {
+    for pixel in map.pixels {
+      if pixel.ending is not :undecided(_) { steps.push(pixel.steps) }
+    }
+  }
+
+  if steps.is_empty() { return Shading { fewest: 1, most: 2 } }
+
+  steps.sort_by_int(count => count)
+  fewest = max(steps[steps.size / 200], 1)
+  Shading { fewest, most: max(steps[steps.size - 1 - steps.size / 200], 2 * fewest) }
+}
+
+// The scale is logarithmic, so that a fast method's few steps still show beside a slow one's many.
+pub fn Shading.shade(self, steps: Int) -> Shade {
+  position = (F64(steps) / F64(@fewest)).ln() / (F64(@most) / F64(@fewest)).ln()
+  (position * F64(shade_count - 1)).round().to_int_clamped(0, shade_count - 1)
+}
