@@ -3,6 +3,7 @@ import cli
 import io
 import system
 import ./options { Options }
+import ./picture
 import ./report
 import ./study { Study }
 
@@ -14,6 +15,11 @@ fn main() -> u8 {
   given = cli.read<Options>("which-root-wins") catch e { return cli.report(e) }
   request = given.request() catch mistake { return complain(2, mistake.message) }
   study = Study(request)
+
+  out: Path = if given.out is some(file) { file.path() } else { "roots.svg" }
+  io.save_or_print(out, add => add(picture.draw(study))) catch e {
+    return complain(1, "can't save the picture: {e}")
+  }
 
   io.with_stdout(print => print(report.text(study))) catch e {
     return complain(1, "the report is incomplete: {e}")

@@ -1,5 +1,5 @@
 // These tests run the real main on a simulated machine.
-import server/scenarios { CommandResult, run_command }
+import server/scenarios { CommandResult, read_file, run_command }
 
 fn with_tool(scene: fn()) { scenarios.run(main, autostart: false, scene) }
 
@@ -102,5 +102,24 @@ test "a trace says how it ends" with scenarios {
     expect last_lines("z^2+1 -m newton -t 2 --steps 2", 2)
       == "  2 is still undecided after 2 steps.\n  2 → 0.75 → -0.291667"
     expect run_command("z^2+1 -m newton -t 2 -s 1").stdout.contains("2 is lost to rounding after")
+  })
+}
+
+test "the picture has a map for each method, and is the same every time" with scenarios {
+  with_tool(() => {
+    expect run_command("z^3-1 -s 8").exit_code == 0
+    expect run_command("z^3-1 -s 8 -o again.svg").exit_code == 0
+    drawn = read_file("roots.svg") else panic("no picture was saved")
+    expect drawn.count("class='map'") == 3
+    expect drawn.contains(">Newton, damped by 0.5<")
+    expect read_file("again.svg") == drawn
+  })
+}
+
+test "a picture that can't be saved is an error" with scenarios {
+  with_tool(() => {
+    failed = run_command("z -s 1 -o missing/roots.svg")
+    expect failed.exit_code == 1
+    expect failed.stderr.contains("can't save the picture")
   })
 }

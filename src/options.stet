@@ -13,6 +13,7 @@ import ./view { Side, View }
 // "z^3 - 2z + 2" or "(z - 1)^2 (z + 0.5i)".
 pub data Options {
   polynomial: cli.AnyText,
+  out: cli.File?,  // where to save the picture (roots.svg by default)
   methods: List<Text>,  // newton or halley, or a damped one such as newton:0.5
   starts: List<cli.AnyText>,  // trace the path from this guess, such as 0.3+0.2i
   center: cli.AnyText?,  // the middle of the maps; by default they frame the roots and the traces
@@ -23,6 +24,7 @@ pub data Options {
 
 pub Options is cli.Cli {
   polynomial as "POLYNOMIAL",
+  out as "-o --out FILE",
   methods as "-m --method METHOD",
   starts as "-t --trace Z",
   center as "-c --center Z",

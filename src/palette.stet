@@ -1,6 +1,6 @@
 // Chooses each pixel's color. Only roots have hues, and everything else is a gray.
 import colors
-import ./basins { Basins }
+import ./basins { Pixel }
 import ./complex
 import ./formula { max_degree }
 import ./orbit { Ending }
@@ -46,31 +46,26 @@ fn mix(root: Int, shade: Int) -> Hued {
   darkness = F64(shade) / F64(shade_count - 1)
   chroma = (0.145 - 0.065 * darkness) * if round % 2 == 0 { 1.0 } else { 0.6 }
   tint = complex.polar(chroma, hue.to_radians())
-  mixed = colors.oklab(0.82 - 0.5 * darkness, tint.re, tint.im)
+  mixed = colors.oklab(0.82 - 0.46 * darkness, tint.re, tint.im)
   Rgb { red: mixed.red(), green: mixed.green(), blue: mixed.blue() }
 }
 
 // The step counts that get the lightest and the darkest shade.
 pub data Shading { fewest: Int, most: Int } where 1 <= fewest < most
 
-// Fits one scale to all the maps, so that a darker map is a slower method. The fastest and slowest
+// Each map has its own scale, or a slow method's would be too dark to read. The fastest and slowest
 // half percent are left off its ends, or a few pixels would take up most of the shades.
-pub fn Shading.fit(maps: [Basins]) -> Shading {
-  var steps = List<Int>()
-  for map in maps {
-    for pixel in map.pixels {
-      if pixel.ending is not :undecided(_) { steps.push(pixel.steps) }
-    }
-  }
-
-  if steps.is_empty() { return Shading { fewest: 1, most: 2 } }
+pub fn Shading.fit(pixels: [Pixel]) -> Shading {
+  var steps =
+    pixels.filter_map(pixel => if pixel.ending is :undecided(_) { none } else { some(pixel.steps) })
+  if steps.is_empty() { return Shading { fewest: 1, most: 7 } }
 
   steps.sort_by_int(count => count)
   fewest = max(steps[steps.size / 200], 1)
-  Shading { fewest, most: max(steps[steps.size - 1 - steps.size / 200], 2 * fewest) }
+  Shading { fewest, most: max(steps[steps.size - 1 - steps.size / 200], fewest + 6) }
 }
 
-// The scale is logarithmic, so that a fast method's few steps still show beside a slow one's many.
+// The scale is logarithmic, since most guesses take few steps and the borders take many.
 pub fn Shading.shade(self, steps: Int) -> Shade {
   position = (F64(steps) / F64(@fewest)).ln() / (F64(@most) / F64(@fewest)).ln()
   (position * F64(shade_count - 1)).round().to_int_clamped(0, shade_count - 1)

@@ -1,0 +1,141 @@
+// Lays out the maps side by side, each with its counts, under one list of the roots.
+import markup
+import ./basins { Basins }
+import ./palette { Rgb, Shading }
+import ./report
+import ./roots { Roots }
+import ./study { Study }
+import ./svg { Block, Style, char_width, faint_ink }
+
+// A map is always this wide in the layout, and more pixels only make it finer.
+const map_size = 480
+const margin = 32
+const swatch_width = 18
+
+// Swatches show the shade that's typical of a map.
+const swatch_shade = 5
+
+pub fn draw(study: Study) -> Text {
+  width = study.maps.size * (map_size + margin) - margin
+  var page = heading(study, width)
+  page.append(root_legend(study.request.roots, width))
+  page.height += 14
+
+  var tallest = 0
+  for k, map in study.maps {
+    column = panel(map)
+    page.parts.push(column.at(k * (map_size + margin), page.height))
+    tallest = max(tallest, column.height)
+  }
+
+  svg.document(
+    width + 2 * margin,
+    page.height + tallest + 2 * margin,
+    "Which root wins: {study.request.title}",
+    page.at(margin, margin),
+  )
+}
+
+fn heading(study: Study, width: Int) -> Block {
+  var block = Block {}
+  title = svg.shortened(study.request.title, width / (2 * char_width))
+  block.parts.push(svg.text(0, block.new_line(24), title, Style { size: 26 }))
+  block.height += 6
+  block.add_paragraph(report.setting(study.request), width, Style { color: faint_ink })
+  block.height += 6
+  block
+}
+
+fn root_legend(roots: Roots, width: Int) -> Block {
+  var block = Block {}
+  var x = 0, baseline = block.new_line()
+  for k in 0..roots.distinct.size {
+    label = "root {k + 1} = {report.root_value(roots, k)}"
+    needed = swatch_width + label.char_count() * char_width
+    if x > 0 and x + needed > width {
+      x = 0
+      baseline = block.new_line()
+    }
+
+    block.parts.push(svg.swatch(x, baseline, palette.color(:root(k), swatch_shade)))
+    block.parts.push(svg.text(x + swatch_width, baseline, label))
+    x += needed + 12
+  }
+
+  block
+}
+
+fn shade_legend(shading: Shading) -> Block {
+  var block = Block {}
+  baseline = block.new_line(26)
+  left = 128
+  faint = Style { color: faint_ink }
+  block.parts.push(svg.text(0, baseline, "{shading.fewest} or fewer steps", faint))
+  for shade in 0..palette.shade_count {
+    color = palette.color(:root(0), shade).hex()
+    block.parts.push(
+      "<rect x='{left + 8 * shade}' y='{baseline - 11}' width='8' height='12' fill='{color}'/>\n"
+    )
+  }
+
+  block.parts.push(
+    svg.text(left + 8 * palette.shade_count + 8, baseline, "{shading.most} or more", faint)
+  )
+  block.height += 6
+  block
+}
+
+fn panel(map: Basins) -> Block {
+  shading = Shading.fit(map.pixels)
+  var block = Block {}
+  title = svg.shortened(map.solver.method.title(), 48)
+  block.parts.push(svg.text(0, block.new_line(26), title, Style { size: 18 }))
+  block.height += 6
+  block.append(plane(map, shading))
+  block.append(shade_legend(shading))
+  block.append(count_table(map))
+  block.height += 6
+  block.add_paragraph(report.strays(map), map_size)
+  block
+}
+
+fn pixel_colors(map: Basins, shading: Shading) -> List<Rgb> {
+  claim result.size == map.pixels.size
+
+  // A pixel has a hue if it reached a root, and is gray if it didn't.
+  claim every k in 0..result.size {
+    result[k].is_gray() == (map.pixels[k].ending is not :root(_))
+  }
+
+  map.pixels.map(pixel => palette.color(pixel.ending, shading.shade(pixel.steps)))
+}
+
+fn plane(map: Basins, shading: Shading) -> Block {
+  side = map.view.side
+  pixels = svg.raster(pixel_colors(map, shading), side)
+  drawn: Html = """
+    <svg class='map' width='{map_size}' height='{map_size}' viewBox='0 0 {side} {side}' shape-rendering='crispEdges'>
+    {pixels}</svg>
+
+    """
+  Block { parts: [drawn], height: map_size }
+}
+
+fn count_table(map: Basins) -> Block {
+  var block = Block {}
+  for row in report.rows(map) {
+    baseline = block.new_line()
+    indent = if row.is_detail { swatch_width } else { 0 }
+    style = Style { color: if row.is_detail { faint_ink } else { svg.ink } }
+    if row.ending is some(ending) {
+      block.parts.push(svg.swatch(indent, baseline, palette.color(ending, swatch_shade)))
+    }
+
+    right = Style { ..style, anchor: :end }
+    block.parts.push(svg.text(indent + swatch_width, baseline, svg.shortened(row.label, 52), style))
+    block.parts.push(svg.text(map_size - 56, baseline, row.pixels.with_commas(), right))
+    block.parts.push(svg.text(map_size, baseline, report.share(row.pixels, map), right))
+  }
+
+  block
+}
