@@ -123,3 +123,13 @@ test "a picture that can't be saved is an error" with scenarios {
     expect failed.stderr.contains("can't save the picture")
   })
 }
+
+test "a trace is drawn through its guesses" with scenarios {
+  with_tool(() => {
+    // The map is 480 wide for 4 units, so 0.5 is at 300 and -1 is at 120.
+    expect run_command("z^3-z -m newton -s 4 -r 2 -t 0.5").exit_code == 0
+    drawn = read_file("roots.svg") else panic("no picture was saved")
+    expect drawn.contains("d='M300.0 240.0L120.0 240.0'")
+    expect drawn.contains(">A: 0.5 reaches root 1 in 1 step")
+  })
+}

@@ -1,15 +1,16 @@
 // Lays out the maps side by side, each with its counts, under one list of the roots.
 import markup
 import ./basins { Basins }
+import ./complex { Complex }
+import ./orbit { Orbit }
+import ./overlay { map_size }
 import ./palette { Rgb, Shading }
 import ./report
 import ./roots { Roots }
 import ./study { Study }
 import ./svg { Block, Style, char_width, faint_ink }
 
-// A map is always this wide in the layout, and more pixels only make it finer.
-const map_size = 480
-const margin = 32
+const margin = 40
 const swatch_width = 18
 
 // Swatches show the shade that's typical of a map.
@@ -23,7 +24,7 @@ pub fn draw(study: Study) -> Text {
 
   var tallest = 0
   for k, map in study.maps {
-    column = panel(map)
+    column = panel(map, study.request.starts)
     page.parts.push(column.at(k * (map_size + margin), page.height))
     tallest = max(tallest, column.height)
   }
@@ -85,17 +86,23 @@ fn shade_legend(shading: Shading) -> Block {
   block
 }
 
-fn panel(map: Basins) -> Block {
+fn panel(map: Basins, starts: [Complex]) -> Block {
+  traces = starts.map(start => map.solver.follow(start))
   shading = Shading.fit(map.pixels)
   var block = Block {}
   title = svg.shortened(map.solver.method.title(), 48)
   block.parts.push(svg.text(0, block.new_line(26), title, Style { size: 18 }))
   block.height += 6
-  block.append(plane(map, shading))
+  block.append(plane(map, shading, traces))
   block.append(shade_legend(shading))
   block.append(count_table(map))
   block.height += 6
   block.add_paragraph(report.strays(map), map_size)
+  for k, orbit in traces {
+    verdict = "{report.trace_name(k)}: {report.verdict(map.solver, orbit)}"
+    block.add_paragraph(verdict, map_size, Style { color: overlay.trace_color(k) })
+  }
+
   block
 }
 
@@ -110,7 +117,7 @@ fn pixel_colors(map: Basins, shading: Shading) -> List<Rgb> {
   map.pixels.map(pixel => palette.color(pixel.ending, shading.shade(pixel.steps)))
 }
 
-fn plane(map: Basins, shading: Shading) -> Block {
+fn plane(map: Basins, shading: Shading, traces: [Orbit]) -> Block {
   side = map.view.side
   pixels = svg.raster(pixel_colors(map, shading), side)
   drawn: Html = """
@@ -118,7 +125,10 @@ fn plane(map: Basins, shading: Shading) -> Block {
     {pixels}</svg>
 
     """
-  Block { parts: [drawn], height: map_size }
+  Block {
+    parts: [drawn] + overlay.axes(map.view) + overlay.marks(map, traces),
+    height: map_size + 22,
+  }
 }
 
 fn count_table(map: Basins) -> Block {
