@@ -13,13 +13,13 @@ import ./view { Side, View }
 // "z^3 - 2z + 2" or "(z - 1)^2 (z + 0.5i)".
 pub data Options {
   polynomial: cli.AnyText,
-  out: cli.File?,  // where to save the picture (roots.svg by default)
-  methods: List<Text>,  // newton or halley, or a damped one such as newton:0.5
+  out: cli.File?,             // where to save the picture (roots.svg by default)
+  methods: List<Text>,        // newton or halley, or a damped one such as newton:0.5
   starts: List<cli.AnyText>,  // trace the path from this guess, such as 0.3+0.2i
-  center: cli.AnyText?,  // the middle of the maps; by default they frame the roots and the traces
-  radius: cli.AnyText?,  // the distance from the middle to each edge
-  size: Side = 480,  // pixels along each side of a map
-  steps: StepLimit = 500,  // give up on a guess after this many steps
+  center: cli.AnyText?,       // the middle of the maps; by default they frame the roots
+  radius: cli.AnyText?,       // the distance from the middle to each edge
+  size: Side = 480,           // pixels along each side of a map
+  steps: StepLimit = 500,     // give up on a guess after this many steps
 }
 
 pub Options is cli.Cli {
@@ -56,7 +56,7 @@ pub fn Options.request(self) -> Request {
   polynomial = formula.parse(title) catch e { fail misread("the polynomial", title, e) }
   found = roots.find(polynomial) catch refusal { fail Mistake { message: refusal.message } }
 
-  framed = view.framing(found.distinct.map(root => root.at) + starts, center, radius, @size)
+  framed = view.framing(found.distinct.map(root => root.at), starts, center, radius, @size)
   if framed.radius / F64(framed.side) < 1e-15 * framed.center.abs() {
     fail Mistake { message: "the pixels are too close together for floating point; raise --radius" }
   }

@@ -37,16 +37,16 @@ const root_colors: List<Hued> =
   List.filled_by(max_degree * shade_count, k => mix(k / shade_count, k % shade_count))
 
 // In degrees. The first few are the easiest to tell apart, and later rounds fill the gaps.
-const hues = [245.0, 65.0, 155.0, 335.0, 110.0, 20.0, 290.0, 200.0]
+const hues = [245.0, 65.0, 155.0, 335.0, 290.0, 20.0, 200.0, 110.0]
 const hue_offsets = [0.0, 22.5, 11.25, 33.75, 5.625, 28.125, 16.875, 39.375]
 
 fn mix(root: Int, shade: Int) -> Hued {
   round = root / hues.size
   hue = hues[root % hues.size] + hue_offsets[round]
   darkness = F64(shade) / F64(shade_count - 1)
-  chroma = (0.145 - 0.065 * darkness) * if round % 2 == 0 { 1.0 } else { 0.6 }
+  chroma = (0.145 - 0.045 * darkness) * if round % 2 == 0 { 1.0 } else { 0.6 }
   tint = complex.polar(chroma, hue.to_radians())
-  mixed = colors.oklab(0.82 - 0.46 * darkness, tint.re, tint.im)
+  mixed = colors.oklab(0.82 - 0.42 * darkness, tint.re, tint.im)
   Rgb { red: mixed.red(), green: mixed.green(), blue: mixed.blue() }
 }
 

@@ -7,21 +7,28 @@ pub type Side = Int where 1 <= it <= 2048
 // `radius` is the distance from the center to each edge.
 pub data View { center: Complex, radius: F64, side: Side }
 
-// How much farther than the outermost point a view reaches when nobody chose its radius.
+// How much farther than the outermost root or start a view reaches when nobody chose its radius.
 const margin = 1.6
+const start_margin = 1.15
 
-// Frames the points, unless the center or the radius is given.
-pub fn framing(points: [Complex], center: Complex?, radius: F64?, side: Side) -> View {
-  middle = center else Complex(midrange(points.map(z => z.re)), midrange(points.map(z => z.im)))
+// Frames the roots, unless the center or the radius is given. A traced start only changes the view
+// if it would be out of sight, so that adding a trace seldom changes the counts.
+pub fn framing(
+  roots: [Complex],
+  starts: [Complex],
+  center: Complex?,
+  radius: F64?,
+  side: Side,
+) -> View {
+  middle = center else Complex(midrange(roots.map(z => z.re)), midrange(roots.map(z => z.im)))
+  spread = reach(roots, middle)
+  for_roots = if spread > 0.0 { margin * spread } else { margin * max(middle.abs(), 1.0) }
+  fitted = to_two_digits(max(for_roots, start_margin * reach(starts, middle)))
+  View { center: middle, radius: radius else fitted, side }
+}
 
-  var reach = 0.0
-  for z in points {
-    reach = max(reach, max((z.re - middle.re).abs(), (z.im - middle.im).abs()))
-  }
-
-  if reach == 0.0 { reach = max(middle.abs(), 1.0) }
-
-  View { center: middle, radius: radius else to_two_digits(margin * reach), side }
+fn reach(points: [Complex], middle: Complex) -> F64 {
+  points.map(z => max((z.re - middle.re).abs(), (z.im - middle.im).abs())).max() else 0.0
 }
 
 fn midrange(values: [F64]) -> F64 {
@@ -56,8 +63,15 @@ test "pixels run in rows from the top left" {
 
 test "a view frames its points, unless it's told otherwise" {
   points = [Complex(1.0, 0.0), Complex(5.0, 1.0)]
-  expect framing(points, none, none, 9) == View { center: Complex(3.0, 0.5), radius: 3.2, side: 9 }
-  expect framing(points, complex.zero, none, 9).radius == 8.0
-  expect framing(points, none, 0.123, 9).radius == 0.123
-  expect framing([complex.zero], none, none, 9).radius == 1.6
+  expect framing(points, [], none, none, 9)
+    == View { center: Complex(3.0, 0.5), radius: 3.2, side: 9 }
+  expect framing(points, [], complex.zero, none, 9).radius == 8.0
+  expect framing(points, [], none, 0.123, 9).radius == 0.123
+  expect framing([complex.zero], [], none, none, 9).radius == 1.6
+}
+
+test "a trace widens the view only if it has to" {
+  roots = [Complex(-1.0, 0.0), complex.one]
+  expect framing(roots, [Complex(0.3, 1.2)], none, none, 9) == framing(roots, [], none, none, 9)
+  expect framing(roots, [Complex(0.0, 20.0)], none, none, 9).radius == 23.0
 }
