@@ -98,7 +98,10 @@ test "a trace says how it ends" with scenarios {
       """
     expect last_lines("z^3-2z+2 -m newton -t 0", 2)
       == "  0 circles forever, with period 2: 0 → 1.\n  0 → 1 → 0"
-    expect last_lines("z^2+1 -m newton -t 1", 2) == "  1 runs away after 1 step.\n  1 → 0"
+    expect last_lines("z^2+1 -m newton -t 1", 2)
+      == "  1 runs away: step 2 divides by zero or overflows.\n  1 → 0"
+    expect last_lines("z -m newton:101 -t 1 --steps 2", 2)
+      == "  1 is running away after 2 steps.\n  1 → -100 → 10000"
     expect last_lines("z^2+1 -m newton -t 2 --steps 2", 2)
       == "  2 is still undecided after 2 steps.\n  2 → 0.75 → -0.291667"
     expect run_command("z^2+1 -m newton -t 2 -s 1").stdout.contains("2 is lost to rounding after")

@@ -83,8 +83,11 @@ pub fn Solver.follow(self, start: Complex) -> Orbit {
 
     // A guess that's exactly on a root here is on one that repels, so its drift decides the rest.
     is_reliable = distance > 0.0 and drift <= lost_share * (distance + @targets[nearest].gap)
-    if not is_reliable { return @undecided(path, :rounding) }
-    if path.size > @max_steps { return @undecided(path, :out_of_steps) }
+    if not is_reliable { return Orbit { path, ending: :undecided(:rounding) } }
+    if path.size > @max_steps {
+      doubt: Doubt = if @has_run_away(start, z) { :ran_away } else { :out_of_steps }
+      return Orbit { path, ending: :undecided(doubt) }
+    }
 
     step = @method.step(@roots, z)
     next = z - step.size
@@ -122,13 +125,12 @@ fn Solver.has_arrived(self, root: Int, distance: F64, drift: F64) -> Bool {
       or distance <= arrival_precision * @roots.distinct[root].at.abs())
 }
 
-fn Solver.undecided(self, take path: List<Complex>, doubt: Doubt) -> Orbit {
+fn Solver.has_run_away(self, start: Complex, end: Complex) -> Bool {
   center = @roots.distinct[0].at
-  var reach = max(center.distance(path[0]), @targets[0].gap)
+  var reach = max(center.distance(start), @targets[0].gap)
   for root in @roots.distinct { reach = max(reach, center.distance(root.at)) }
 
-  is_far = center.distance(path[path.size - 1]) > runaway_factor * reach
-  Orbit { path, ending: :undecided(if is_far { :ran_away } else { doubt }) }
+  center.distance(end) > runaway_factor * reach
 }
 
 pub fn Orbit.steps(self) -> Int { @path.size - 1 }

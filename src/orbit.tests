@@ -152,3 +152,12 @@ test "a cycle has its shortest period, and is a cycle of the textbook's method t
 
   expect periods.has(2) and periods.has(4)
 }
+
+test "a guess that's lost to rounding while it's far out hasn't run away" {
+  // Far from the roots, this damping still shrinks a guess at every step.
+  chaotic = solver("z^12 - 1", damping: "2.2", max_steps: 5000)
+  for k in 1..=300 {
+    expect chaotic.follow(complex.polar(0.5 + F64(k) / 300.0, F64(k))).ending
+      != :undecided(:ran_away)
+  }
+}

@@ -156,7 +156,8 @@ pub fn verdict(solver: Solver, orbit: Orbit) -> Text {
       "reaches root {root + 1} in {steps}{aside else ""}"
     }
     :cycle(cycle) => "circles forever, with {cycle_label(solver, cycle)}"
-    :undecided(:ran_away) => "runs away after {steps}"
+    :undecided(:ran_away) if orbit.steps() == solver.max_steps => "is running away after {steps}"
+    :undecided(:ran_away) => "runs away: step {orbit.steps() + 1} divides by zero or overflows"
     :undecided(:out_of_steps) => "is still undecided after {steps}"
     :undecided(:rounding) => "is lost to rounding after {steps}"
   }
