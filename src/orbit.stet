@@ -18,7 +18,7 @@ pub type Ending = root(Int) | cycle(Cycle) | undecided(Doubt)
 // The path holds the start, and then the guess after each step. It goes around a cycle once.
 pub data Orbit { path: List<Complex>, ending: Ending }
 
-data Target { gap: F64, safe_radius: F64 }
+data Target { gap: F64, tolerance: F64, safe_radius: F64 }
 
 pub type Solver {
   pub readonly roots: Roots,
@@ -31,11 +31,6 @@ pub type Solver {
     identical(@targets[k].safe_radius, @method.safe_radius(@roots, k))
   }
 
-// A guess has arrived when it's this share of the way from its root to the next one, or has as
-// many digits of the root as a float can be relied on for.
-const arrival_share = 1e-8
-const arrival_precision = 1e-12
-
 // A guess is lost when rounding may have moved it by this share of the distances around it.
 const lost_share = 0.01
 const noise_share = 4.0 * F64.epsilon()
@@ -47,10 +42,21 @@ const overflow_size = 1e140
 
 pub fn Solver.new(roots: Roots, method: Method, max_steps: StepLimit) -> Solver {
   targets = List.filled_by(roots.distinct.size, k => {
-    Target { gap: roots.gap(k), safe_radius: method.safe_radius(roots, k) }
+    Target {
+      gap: roots.gap(k),
+      tolerance: tolerance(roots, k),
+      safe_radius: method.safe_radius(roots, k),
+    }
   })
 
   Solver { roots, method, max_steps, targets }
+}
+
+// Returns how close a guess has to come to a root. That's 8 digits of it, or of the gap if another
+// root is close by, but never more digits than a float can be relied on for.
+fn tolerance(roots: Roots, root: Int) -> F64 {
+  size = roots.distinct[root].at.abs()
+  max(1e-8 * min(max(size, 1.0), roots.gap(root)), 1e-12 * size)
 }
 
 // Whether `path` is what the method does from `start`.
@@ -119,10 +125,9 @@ pub fn Solver.points(self, trap: Cycle) -> List<Complex> {
 
 fn Solver.has_arrived(self, root: Int, distance: F64, drift: F64) -> Bool {
   target = @targets[root]
-  distance <= target.safe_radius
+  distance <= target.tolerance
+    and distance <= target.safe_radius
     and drift <= target.safe_radius - distance
-    and (distance <= arrival_share * target.gap
-      or distance <= arrival_precision * @roots.distinct[root].at.abs())
 }
 
 fn Solver.has_run_away(self, start: Complex, end: Complex) -> Bool {

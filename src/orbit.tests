@@ -35,6 +35,11 @@ test "a repeated root is reached, and so is one of two close roots" {
   expect solver("(z - 1)(z - 1.000000001)", damping: "0.5").ending("2") == :root(1)
 }
 
+test "a distant second root doesn't loosen what counts as arriving" {
+  orbit = solver("(z - 1)(z - 1e12)").follow(Complex(5.0, 0.0))
+  expect orbit.path.map(z => z.format(8)) == ["5", "1"]
+}
+
 test "the step limit is exact" {
   expect solver("z^2 - 2", max_steps: 4).ending("1") == :root(1)
   orbit = solver("z^2 - 2", max_steps: 3).follow(complex.one)
