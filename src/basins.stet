@@ -13,6 +13,12 @@ pub type Basins {
   pub readonly counts: Counts,
 }
   claim @pixels.size == @view.side * @view.side
+  claim @counts.by_root.size == @solver.roots.distinct.size
+
+  // Each pixel ends as a trace from its middle does.
+  claim every k in 0..@pixels.size {
+    identical(@pixels[k].ending, @solver.follow(@view.guess(k)).ending)
+  }
 
   // The counts for roots, cycles and undecided pixels add up to the picture's size.
   claim @counts.by_root.sum() + @counts.cycles + @counts.undecided == @view.side * @view.side
@@ -39,7 +45,7 @@ pub fn Basins.new(solver: Solver, view: View) -> Basins {
 }
 
 fn count(pixels: [Pixel], root_count: Size) -> Counts {
-  claim result.are_of(pixels)
+  claim result.by_root.size == root_count and result.are_of(pixels)
   claim result.by_root.sum() + result.cycles + result.undecided == pixels.size
 
   var counts = Counts { by_root: List.filled(root_count, 0), cycles: 0, undecided: 0 }
