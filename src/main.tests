@@ -136,3 +136,33 @@ test "a trace is drawn through its guesses" with scenarios {
     expect drawn.contains(">A: 0.5 reaches root 1 in 1 step")
   })
 }
+
+type Pick = Int where 0 <= it < 10
+
+test "odd polynomials, factors and views give a picture or a refusal" (
+  root: Pick,
+  damping: Pick,
+  center: Pick,
+  radius: Pick,
+  start: Pick,
+  power: Pick,
+  is_halley: Bool,
+) with scenarios {
+  numbers = ["0", "1", "-1", "2", "i", "1+i", "1e-9", "1e-100", "1e30", "1e100-1e100i"]
+  sizes = ["", "", "", "", "-r 1", "-r 3", "-r 1e-13", "-r 1e-100", "-r 1e30", "-r 1e100"]
+  kind = if is_halley { "halley" } else { "newton" }
+  factor = ["1", "1", "1", "0.5", "2", "3", "1+i", "1e-100", "1e100", "1e-9+i"][damping]
+  polynomial = "(z^{power}+1)(z-({numbers[root]}))^2"
+  arguments = "-m {kind}:{factor} -c {numbers[center]} {sizes[radius]} -t {numbers[start]}"
+  with_tool(() => {
+    ran = run_command("{polynomial} {arguments} -s 3 --steps 60")
+    if ran.exit_code == 2 {
+      expect ran.stderr.contains("floating point")
+      return
+    }
+
+    expect ran.exit_code == 0
+    drawn = read_file("roots.svg") else panic("no picture was saved")
+    expect not drawn.contains("NaN") and not drawn.contains("inf")
+  })
+}
