@@ -11,3 +11,36 @@
 3. Each root keeps its color across all methods.
 4. The counts for roots, cycles and undecided pixels add up to the picture's size.
 5. The path that I trace is the one that the method takes, and it ends as the map says it does.
+
+## Other rules
+- Coefficients are exact, so `z^2 - 0.2z + 0.01` has one double root, and roots that are only close
+  stay two. `1/2z` means `z/2`.
+- Roots are numbered from left to right, and then from bottom to top.
+- A guess has reached a root when it's within 1e-8 of it, and so close that it can't leave. That
+  distance grows with a root larger than 1, and shrinks when another root is nearer than that size.
+- A root that doesn't attract a method, as with `newton:2.5`, is marked so. It only gets a guess that
+  starts on it, to the last digit of a float.
+- A guess is lost to rounding when its estimated error passes 1% of the distances around it. Some of
+  these would converge in exact arithmetic.
+- A guess has run away if a step divides by zero or passes 1e140, or if at the step limit it's 1,000
+  times farther out than the roots and its start. One that's flung far and comes back has not.
+- A guess is in a cycle when it returns to within 1e-9 of a step's length, and isn't drifting off.
+  Halley's method stands still where the slope is zero, which is a cycle of period 1.
+- Each map lists and draws the four largest of the first 100 cycles that it meets, from the top
+  left. The rest are counted as "other cycles".
+- A pixel's guess is at its middle, so only an odd `--size` puts guesses on a centered view's axes.
+- The view frames the roots, and widens for a traced start that would be out of sight.
+- A damping factor may be complex, and its real part has to be above 0.
+- The picture replaces any file of its name. Bad input exits with 2, and a failed save with 1.
+
+### Limits
+SPEC.md gives none. Input beyond these is refused with a message.
+- The degree is at most 64, so that each root has a hue of its own.
+- A coefficient has at most 300 digits over the common denominator, an exponent is at most 300, and
+  brackets nest some 200 deep. The longest polynomial takes about 90 seconds to solve.
+- Floats have to hold the result: different roots differ by over 1e-10 of their size, and the roots
+  of the polynomial and of its derivative are 0, or from about 1e-90 to 1e90 in size.
+- Each part of any other number is 0, or from 1e-100 to 1e100 in size, and pixels are at least 1e-15
+  of the center's size apart.
+- A map is at most 2,048 pixels a side, which takes about 200 MB, and a guess gets at most 100,000
+  steps.
