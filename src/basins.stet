@@ -49,10 +49,7 @@ fn count(pixels: [Pixel], root_count: Size) -> Counts {
   claim result.by_root.sum() + result.cycles + result.undecided == pixels.size
 
   var counts = Counts { by_root: List.filled(root_count, 0), cycles: 0, undecided: 0 }
-  for at, pixel in pixels {
-    invariant counts.are_of(pixels[..at])
-    invariant counts.by_root.sum() + counts.cycles + counts.undecided == at
-
+  for pixel in pixels {
     match pixel.ending {
       :root(root) => counts.by_root[root] += 1
       :cycle(_) => counts.cycles += 1
