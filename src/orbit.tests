@@ -166,3 +166,57 @@ test "a guess that's lost to rounding while it's far out hasn't run away" {
       != :undecided(:ran_away)
   }
 }
+
+type Pick = Int where 0 <= it < 8
+type FewSteps = Int where 1 <= it <= 20
+
+const flinging_polynomials: List<Text> =
+  textbook.polynomials + ["z^2 - 1", "z^12 - 1", "(z - 1)^3 (z + 1)"]
+
+// Starts close to where the slope is zero, from which a step goes far.
+fn starts_to_fling(found: Roots) -> List<Complex> {
+  center = found.flat_points.first() else complex.zero
+  List.filled_by(24, k => center + complex.polar(F64(0.6).powi(k), F64(k)))
+}
+
+test "fewer steps never make a runaway of a guess that settles, if far ones are drawn back" (
+  polynomial: Pick,
+  kind: Kind,
+  damping: Pick,
+) {
+  // Each of these draws distant guesses back, at any degree from 2.
+  factor = ["1", "0.5", "0.2", "1.5", "1.9", "2.5", "1 + 0.4i", "0.5 - 0.6i"][damping]
+  patient = solver(flinging_polynomials[polynomial], kind, factor, max_steps: 5000)
+  hasty = [1, 2, 3, 10, 50, 500].map(limit => Solver(patient.roots, patient.method, limit))
+  for start in starts_to_fling(patient.roots) {
+    if patient.follow(start).ending is :undecided(_) { continue }
+
+    for stopped in hasty { expect stopped.follow(start).ending != :undecided(:ran_away) }
+  }
+}
+
+test "a stopped guess has run away just if it's far out, and the textbook pushes far ones out" (
+  polynomial: Pick,
+  kind: Kind,
+  damping: Pick,
+  max_steps: FewSteps,
+) {
+  text = flinging_polynomials[polynomial]
+  factor = ["1", "0.5", "3.5", "4.5", "7.5", "30", "1 + 2i", "0.1 - 3i"][damping]
+  tested = solver(text, kind, factor, max_steps)
+  distant = Complex(1e8, 0.0)
+  is_pushed = Textbook(parse(text)).next(tested.method, distant).abs() > 1.001 * distant.abs()
+
+  first_root = tested.roots.distinct[0].at
+  for start in starts_to_fling(tested.roots) {
+    orbit = tested.follow(start)
+    :undecided(doubt) = orbit.ending else continue
+    if doubt is :rounding or orbit.steps() < max_steps { continue }
+
+    nearby = tested.roots.distinct.map(root => root.at) + [start]
+    distance = first_root.distance(orbit.path[max_steps])
+    is_far = distance > 1000.0 * tested.roots.gap(0)
+      and nearby.all(z => distance > 1000.0 * first_root.distance(z))
+    expect (doubt is :ran_away) == (is_far and is_pushed)
+  }
+}
