@@ -1,11 +1,11 @@
-import ./complex { Complex }
-import ./formula { parse }
+import ./complex
+import ./formula { parse, parse_fraction }
 import ./method { Method }
 import ./roots
 import ./view { Side }
 
-fn newton(text: Str, side: Side, damping: F64 = 1.0) -> Basins {
-  method = Method { kind: :newton, damping: Complex(damping, 0.0) }
+fn newton(text: Str, side: Side, damping: Str = "1") -> Basins {
+  method = Method(:newton, parse_fraction(damping))
   Basins(Solver(roots.find(parse(text)), method, 500), View {
     center: complex.zero,
     radius: 2.0,
@@ -36,7 +36,7 @@ test "all the pixels of one trap are counted together" {
 }
 
 test "countless different cycles are all counted, but not all listed" {
-  basins = newton("z^2 - 1", 20, damping: 2.0)
+  basins = newton("z^2 - 1", 20, damping: "2")
   expect basins.counts == Counts { by_root: [0, 0], cycles: 400, undecided: 0 }
   expect basins.traps().size == max_traps
 }

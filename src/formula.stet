@@ -2,7 +2,7 @@
 import big { Integer }
 import scan { Scanner }
 import ./complex { Complex }
-import ./gaussian
+import ./gaussian { Fraction }
 import ./polynomial { Polynomial }
 
 // Every root needs a color of its own, and exact arithmetic slows down quickly with size.
@@ -21,13 +21,15 @@ pub fn parse(text: Str) -> Polynomial {
 }
 
 // Reads a formula with no variable, such as "1/2 - 3i".
-pub fn parse_number(text: Str) -> Complex {
+pub fn parse_fraction(text: Str) -> Fraction {
   number = parse(text)
   if number.degree() > 0 { fail scan.new(text).error("expected a number, with no z") }
 
-  numerator = number.numerators.first() else return complex.zero
-  numerator.divide_to_complex(number.denominator) else panic("max_digits fits in a float")
+  numerator = number.numerators.first() else gaussian.of(0, 0)
+  Fraction { numerator, denominator: number.denominator }
 }
+
+pub fn parse_number(text: Str) -> Complex { parse_fraction(text).rounded() }
 
 fn parse_sum(edit input: Scanner) -> Polynomial {
   max_depth 200

@@ -49,5 +49,12 @@ pub fn divide_exactly(dividend: Integer, divisor: Integer) -> Integer {
   division.quotient
 }
 
+// An exact complex number. Its denominator is positive.
+pub data Fraction { numerator: Gaussian, denominator: Integer }
+
+pub fn Fraction.rounded(self) -> Complex {
+  @numerator.divide_to_complex(@denominator) else panic("a number that was read fits in a float")
+}
+
 expect of(1, 2).times(of(3, -1)) == of(5, 5)
 expect of(3, 4).abs_squared() == Integer.from_int(25)

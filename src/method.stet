@@ -1,6 +1,7 @@
 // The root-finding methods. A step is worked out from the roots and not from the coefficients,
 // whose sum is mostly rounding noise near a repeated root.
 import ./complex { Complex }
+import ./gaussian { Fraction }
 import ./roots { Roots }
 
 // Both methods step by 1 / (p'/p - bend p''/p').
@@ -12,11 +13,15 @@ pub table Kind | title: Str | bend: F64 {
 // Every step is multiplied by this. With a real part of 0 or less, no root could attract a guess.
 pub type Damping = Complex where it.re > 0.0
 
-pub data Method { kind: Kind, damping: Damping = complex.one }
+pub type Method { pub readonly kind: Kind, pub readonly damping: Damping, exact_damping: Fraction }
 
 pub data Step {
   size: Complex,  // The next guess is this much less.
   stretch: F64,   // The step multiplies a small error in the guess by this.
+}
+
+pub fn Method.new(kind: Kind, damping: Fraction) -> Method {
+  Method { kind, damping: damping.rounded(), exact_damping: damping }
 }
 
 pub fn Method.title(self) -> Text {
@@ -67,6 +72,21 @@ fn Method.step_at_flat_point(self) -> Step {
     :newton => Step { size: Complex(F64.infinity(), 0.0), stretch: F64.infinity() }
     :halley => Step { size: complex.zero, stretch: 1.0 }
   }
+}
+
+// Whether the method pushes distant guesses farther out, on a polynomial of degree n.
+//
+// Far from the roots, a step damped by a multiplies a guess by 1 - 2a/d, where d is 2n for Newton
+// and n + 1 for Halley. Its size is above 1 just if |a|^2 > d Re a. This is worked out exactly,
+// since rounding would tip a tie such as a = 0.8 + 1.6i, d = 4.
+pub fn Method.pushes_out(self, degree: Int) -> Bool {
+  d = match @kind {
+    :newton => 2 * degree
+    :halley => degree + 1
+  }
+
+  Fraction { numerator, denominator } = @exact_damping
+  numerator.abs_squared().compare(numerator.re.mul(denominator).mul_int(d)) > 0
 }
 
 // Returns a distance from the root within which every guess converges to it. It's 0 if the root

@@ -1,14 +1,16 @@
-import ./formula { parse, parse_number }
+import ./formula { parse, parse_fraction }
 import ./textbook { Textbook }
 
 fn roots_of(text: Str) -> Roots { roots.find(parse(text)) }
 
-expect Method { kind: :halley }.title() == "Halley"
-expect Method { kind: :newton, damping: Complex(0.5, 0.0) }.title() == "Newton, damped by 0.5"
+fn method_of(kind: Kind, damping: Str = "1") -> Method { Method(kind, parse_fraction(damping)) }
+
+expect method_of(:halley).title() == "Halley"
+expect method_of(:newton, "0.5").title() == "Newton, damped by 0.5"
 
 test "a step and its stretch are the textbook's" {
   text = each(textbook.polynomials)
-  method = Method { kind: each(Kind.all), damping: parse_number(each(textbook.dampings)) }
+  method = method_of(each(Kind.all), each(textbook.dampings))
   book = Textbook(parse(text))
   found = roots_of(text)
   for k in 1..40 {
@@ -23,7 +25,7 @@ test "a step and its stretch are the textbook's" {
 }
 
 test "a step is accurate beside a repeated root, and where the graph is nearly flat" {
-  newton = Method { kind: :newton }
+  newton = method_of(:newton)
   offset = F64(2).powi(-40)
   beside = newton.step(roots_of("(z - 1)^9 (z + 1)"), Complex(1.0 + offset, 0.0))
   expect beside.size.re.is_near(offset / 9.0, 1e-24)
@@ -31,14 +33,14 @@ test "a step is accurate beside a repeated root, and where the graph is nearly f
 }
 
 test "where the slope is zero, Newton divides by zero and Halley stands still" {
-  expect not Method { kind: :newton }.step(roots_of("z^2 - 1"), complex.zero).size.is_finite()
-  expect Method { kind: :halley }.step(roots_of("z^2 - 1"), complex.zero).size == complex.zero
+  expect not method_of(:newton).step(roots_of("z^2 - 1"), complex.zero).size.is_finite()
+  expect method_of(:halley).step(roots_of("z^2 - 1"), complex.zero).size == complex.zero
 }
 
 test "every step within the safe radius comes closer to the root" {
   found = roots_of(each(textbook.polynomials + ["(z - 1)^2 (z - 1.01)^30", "z^40 - 1"]))
-  damping = parse_number(each(textbook.dampings + ["0.01", "1.99", "0.1 + 0.4i", "3.5"]))
-  method = Method { kind: each(Kind.all), damping }
+  damping = each(textbook.dampings + ["0.01", "1.99", "0.1 + 0.4i", "3.5"])
+  method = method_of(each(Kind.all), damping)
   for k, root in found.distinct {
     radius = method.safe_radius(found, k)
     if radius == 0.0 { continue }
@@ -52,7 +54,26 @@ test "every step within the safe radius comes closer to the root" {
 
 test "a root that repels has no safe radius" {
   found = roots_of("z (z - 1)^2")
-  overshooting = Method { kind: :newton, damping: Complex(2.5, 0.0) }
+  overshooting = method_of(:newton, "2.5")
   expect overshooting.safe_radius(found, 0) == 0.0
   expect overshooting.safe_radius(found, 1) > 0.0
+}
+
+test "keeping distant guesses at their distance isn't pushing them out, but a hair more is" {
+  // Each of these is exactly 1 in size.
+  turn = each("-1", "i", "0.6 + 0.8i", "-0.6 - 0.8i", "0.96 - 0.28i", "(5 + 12i)/13")
+  for n in 1..=64 {
+    for (kind, scale) in [(Kind.newton, "{n}"), (Kind.halley, "({n} + 1)/2")] {
+      // With this damping, a step multiplies a distant guess by `turn` times the size.
+      sizes = ["0.5", "1 - 1e-40", "1", "1 + 1e-40", "1.0001"]
+      expect sizes.map(size => method_of(kind, "{scale} (1 - ({turn})({size}))").pushes_out(n))
+        == [false, false, false, true, true]
+    }
+  }
+}
+
+test "the smallest and largest factors can push guesses out or not" {
+  kind = each(Kind.all)
+  expect not method_of(kind, each("1e-100", "1e-100 + 1e-60i")).pushes_out(3)
+  expect method_of(kind, each("1e100", "1e-100 + 1e-40i")).pushes_out(3)
 }

@@ -3,6 +3,7 @@ import cli
 import scan
 import ./complex { Complex }
 import ./formula
+import ./gaussian { Fraction }
 import ./method { Damping, Kind, Method }
 import ./orbit { StepLimit }
 import ./roots
@@ -35,19 +36,11 @@ pub Options is cli.Cli {
 
 pub data Mistake { message: Text }
 
-const default_methods: List<Method> = [
-  Method { kind: :newton },
-  Method { kind: :halley },
-  Method { kind: :newton, damping: Complex(0.5, 0.0) },
-]
+const default_methods: List<Text> = ["newton", "halley", "newton:0.5"]
 
 pub fn Options.request(self) -> Request {
-  methods = if @methods.is_empty() {
-    default_methods
-  } else {
-    @methods.map(text => read_method(text))
-  }
-
+  names = if @methods.is_empty() { default_methods } else { @methods }
+  methods = names.map(text => read_method(text))
   starts = @starts.map(text => read_number("--trace", text.text()))
   center = @center.map(text => read_number("--center", text.text()))
   radius = @radius.map(text => read_radius(text.text()))
@@ -70,9 +63,12 @@ fn read_method(text: Str) -> Method {
     message: "--method must be newton or halley, with a factor to damp it, as in newton:0.5",
   }
 
-  damping = Damping.of(read_number("the damping factor", factor else "1"))
-    else fail Mistake { message: "a damping factor's real part must be above 0" }
-  Method { kind, damping }
+  damping = read_fraction("the damping factor", factor else "1")
+  if Damping.of(damping.rounded()) is none {
+    fail Mistake { message: "a damping factor's real part must be above 0" }
+  }
+
+  Method(kind, damping)
 }
 
 fn read_radius(text: Str) -> F64 {
@@ -84,14 +80,17 @@ fn read_radius(text: Str) -> F64 {
   radius.re
 }
 
+fn read_number(what: Str, text: Str) -> Complex { read_fraction(what, text).rounded() }
+
 // The range keeps the square of every distance far from overflow and underflow.
-fn read_number(what: Str, text: Str) -> Complex {
-  number = formula.parse_number(text) catch e { fail misread(what, text, e) }
+fn read_fraction(what: Str, text: Str) -> Fraction {
+  exact = formula.parse_fraction(text) catch e { fail misread(what, text, e) }
+  number = exact.rounded()
   if not [number.re, number.im].all(part => part == 0.0 or 1e-100 <= part.abs() <= 1e100) {
     fail Mistake { message: "each part of {what} must be 0, or from 1e-100 to 1e100 in size" }
   }
 
-  number
+  exact
 }
 
 fn misread(what: Str, text: Str, error: scan.ParseError) -> Mistake {

@@ -1,4 +1,4 @@
-import ./formula { parse, parse_number }
+import ./formula { parse, parse_fraction, parse_number }
 import ./method { Kind }
 import ./textbook { Textbook }
 
@@ -8,7 +8,7 @@ fn solver(
   damping: Str = "1",
   max_steps: StepLimit = 500,
 ) -> Solver {
-  Solver(roots.find(parse(text)), Method { kind, damping: parse_number(damping) }, max_steps)
+  Solver(roots.find(parse(text)), Method(kind, parse_fraction(damping)), max_steps)
 }
 
 fn Solver.ending(self, start: Str) -> Ending { @follow(parse_number(start)).ending }
