@@ -76,6 +76,12 @@ pub fn Solver.follow(self, start: Complex) -> Orbit {
         <= @method.safe_radius(@roots, k)
   }
 
+  // Unless the method pushes distant guesses out, a runaway is a guess that can't take another
+  // step, so no higher step limit could bring it home.
+  claim if result.ending is :undecided(:ran_away) and not @method.pushes_out(@roots.degree) {
+    not (@next(result.path[result.path.size - 1]).abs() < 1e140)
+  }
+
   var path: List<Complex> = [start], landmark = 0
 
   // This estimates how far rounding has taken the guess from its true path. On the border between
