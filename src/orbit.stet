@@ -25,7 +25,9 @@ pub type Solver {
   pub readonly method: Method,
   pub readonly max_steps: StepLimit,
   targets: List<Target>,
+  pushes_out: Bool,
 }
+  claim @pushes_out == @method.pushes_out(@roots.degree)
   claim @targets.size == @roots.distinct.size
   claim every k in 0..@targets.size {
     identical(@targets[k].safe_radius, @method.safe_radius(@roots, k))
@@ -36,7 +38,7 @@ const lost_share = 0.01
 const noise_share = 4.0 * F64.epsilon()
 
 // A guess that's flung far may still come back, so it's followed for as long as floats can hold it.
-// It has run away if it ends up this many times farther out than it began.
+// At the step limit it's far out if it's this many times farther out than it began.
 const runaway_factor = 1000.0
 const overflow_size = 1e140
 
@@ -49,7 +51,7 @@ pub fn Solver.new(roots: Roots, method: Method, max_steps: StepLimit) -> Solver 
     }
   })
 
-  Solver { roots, method, max_steps, targets }
+  Solver { roots, method, max_steps, targets, pushes_out: method.pushes_out(roots.degree) }
 }
 
 // Returns how close a guess has to come to a root. That's 8 digits of it, or of the gap if another
@@ -78,7 +80,7 @@ pub fn Solver.follow(self, start: Complex) -> Orbit {
 
   // Unless the method pushes distant guesses out, a runaway is a guess that can't take another
   // step, so no higher step limit could bring it home.
-  claim if result.ending is :undecided(:ran_away) and not @method.pushes_out(@roots.degree) {
+  claim if result.ending is :undecided(:ran_away) and not @pushes_out {
     not (@next(result.path[result.path.size - 1]).abs() < 1e140)
   }
 
@@ -97,7 +99,8 @@ pub fn Solver.follow(self, start: Complex) -> Orbit {
     is_reliable = distance > 0.0 and drift <= lost_share * (distance + @targets[nearest].gap)
     if not is_reliable { return Orbit { path, ending: :undecided(:rounding) } }
     if path.size > @max_steps {
-      doubt: Doubt = if @has_run_away(start, z) { :ran_away } else { :out_of_steps }
+      // A guess that's far out is only leaving if the method keeps pushing it.
+      doubt: Doubt = if @pushes_out and @is_far_out(start, z) { :ran_away } else { :out_of_steps }
       return Orbit { path, ending: :undecided(doubt) }
     }
 
@@ -136,7 +139,7 @@ fn Solver.has_arrived(self, root: Int, distance: F64, drift: F64) -> Bool {
     and drift <= target.safe_radius - distance
 }
 
-fn Solver.has_run_away(self, start: Complex, end: Complex) -> Bool {
+fn Solver.is_far_out(self, start: Complex, end: Complex) -> Bool {
   center = @roots.distinct[0].at
   var reach = max(center.distance(start), @targets[0].gap)
   for root in @roots.distinct { reach = max(reach, center.distance(root.at)) }
