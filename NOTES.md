@@ -1,9 +1,7 @@
 # Notes
 
 ## Open questions
-- SPEC.md adds up "roots, cycles and undecided pixels", and also asks for runaway guesses. Which are
-  those? Here they're undecided, and are shown as a part of that count.
-- SPEC.md doesn't say how a method is damped. Here every step is multiplied by a fixed factor.
+None.
 
 ## Rules that must always hold
 1. A pixel that never converges is never given a root's color.
@@ -11,6 +9,8 @@
 3. Each root keeps its color across all methods.
 4. The counts for roots, cycles and undecided pixels add up to the picture's size.
 5. The path that I trace is the one that the method takes, and it ends as the map says it does.
+6. A guess that reaches a root or a cycle when given more steps is never called a runaway when given
+   fewer, under a method that draws distant guesses back.
 
 ## Other rules
 - Coefficients are exact, so `z^2 - 0.2z + 0.01` has one double root, and roots that are only close
@@ -22,8 +22,10 @@
   starts on it, to the last digit of a float.
 - A guess is lost to rounding when its estimated error passes 1% of the distances around it. Some of
   these would converge in exact arithmetic.
-- A guess has run away if a step divides by zero or passes 1e140, or if at the step limit it's 1,000
-  times farther out than the roots and its start. One that's flung far and comes back has not.
+- Runaways are counted as a part of "undecided".
+- At the step limit, a guess is far out if it's 1,000 times farther out than the roots and its start.
+- Whether a method pushes distant guesses out is decided exactly, from the damping factor as it was
+  typed. So on a quadratic `newton:4` and `newton:0.8+1.6i` don't, and anything above `newton:4` does.
 - A guess is in a cycle when it returns to within 1e-9 of a step's length, and isn't drifting off.
   Halley's method stands still where the slope is zero, which is a cycle of period 1.
 - Each map lists and draws the four largest of the first 100 cycles that it meets, from the top
