@@ -167,9 +167,6 @@ test "a guess that's lost to rounding while it's far out hasn't run away" {
   }
 }
 
-type Pick = Int where 0 <= it < 8
-type FewSteps = Int where 1 <= it <= 20
-
 const flinging_polynomials: List<Text> =
   textbook.polynomials + ["z^2 - 1", "z^12 - 1", "(z - 1)^3 (z + 1)"]
 
@@ -179,14 +176,10 @@ fn starts_to_fling(found: Roots) -> List<Complex> {
   List.filled_by(24, k => center + complex.polar(F64(0.6).powi(k), F64(k)))
 }
 
-test "fewer steps never make a runaway of a guess that settles, if far ones are drawn back" (
-  polynomial: Pick,
-  kind: Kind,
-  damping: Pick,
-) {
+test "fewer steps never make a runaway of a guess that settles, if far ones are drawn back" {
   // Each of these draws distant guesses back, at any degree from 2.
-  factor = ["1", "0.5", "0.2", "1.5", "1.9", "2.5", "1 + 0.4i", "0.5 - 0.6i"][damping]
-  patient = solver(flinging_polynomials[polynomial], kind, factor, max_steps: 5000)
+  factor = each("1", "0.5", "0.2", "1.5", "1.9", "2.5", "1 + 0.4i", "0.5 - 0.6i")
+  patient = solver(each(flinging_polynomials), each(Kind.all), factor, max_steps: 5000)
   hasty = [1, 2, 3, 10, 50, 500].map(limit => Solver(patient.roots, patient.method, limit))
   for start in starts_to_fling(patient.roots) {
     if patient.follow(start).ending is :undecided(_) { continue }
@@ -195,16 +188,14 @@ test "fewer steps never make a runaway of a guess that settles, if far ones are 
   }
 }
 
-test "a stopped guess has run away just if it's far out, and the textbook pushes far ones out" (
-  polynomial: Pick,
-  kind: Kind,
-  damping: Pick,
-  max_steps: FewSteps,
-) {
-  text = flinging_polynomials[polynomial]
-  factor = ["1", "0.5", "3.5", "4.5", "7.5", "30", "1 + 2i", "0.1 - 3i"][damping]
-  tested = solver(text, kind, factor, max_steps)
-  distant = Complex(1e8, 0.0)
+test "a stopped guess has run away just if it's far out, and the textbook pushes far ones out" {
+  text = each(flinging_polynomials)
+  factor = each("1", "0.5", "3.5", "4.5", "7.5", "30", "1 + 2i", "0.1 - 3i")
+  max_steps = each(1..=20)
+  tested = solver(text, each(Kind.all), factor, max_steps)
+
+  // Much farther out, the textbook's own arithmetic overflows at degree 12.
+  distant = Complex(1e5, 0.0)
   is_pushed = Textbook(parse(text)).next(tested.method, distant).abs() > 1.001 * distant.abs()
 
   first_root = tested.roots.distinct[0].at
