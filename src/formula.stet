@@ -1,7 +1,6 @@
 // Reads polynomials and numbers as people type them, such as "(z - 1)^2 (z + 0.5i)".
 import big { Integer }
 import scan { Scanner }
-import ./complex { Complex }
 import ./gaussian { Fraction }
 import ./polynomial { Polynomial }
 
@@ -28,8 +27,6 @@ pub fn parse_fraction(text: Str) -> Fraction {
   numerator = number.numerators.first() else gaussian.of(0, 0)
   Fraction { numerator, denominator: number.denominator }
 }
-
-pub fn parse_number(text: Str) -> Complex { parse_fraction(text).rounded() }
 
 fn parse_sum(edit input: Scanner) -> Polynomial {
   max_depth 200

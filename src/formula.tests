@@ -1,3 +1,5 @@
+import ./complex { Complex }
+
 fn complaint(text: Str) -> Text {
   _ = parse(text) catch e { return "{e.column}: {e.message}" }
   "accepted"
@@ -21,9 +23,9 @@ test "decimals and fractions are exact" {
 }
 
 test "a number is a formula with no variable" {
-  expect parse_number("-1/4 + 0.1i") == Complex(-0.25, 0.1)
-  expect parse_number("0") == complex.zero
-  expect parse_number("2z") fails scan.ParseError { .. }
+  expect parse_fraction("-1/4 + 0.1i").rounded() == Complex(-0.25, 0.1)
+  expect parse_fraction("0").rounded() == complex.zero
+  expect parse_fraction("2z") fails scan.ParseError { .. }
 }
 
 test "a mistake is reported with its column" {
@@ -49,5 +51,5 @@ test "a formula that's too large is refused" {
 test "no text makes the reader panic" (picks: List<u8>) {
   tokens = ["z", "i", "(", ")", "+", "-", "*", "/", "^", "0", "2", "9", ".", "e", " ", "é"]
   text = picks.map(pick => tokens[Int(pick) % tokens.size]).join("")
-  _ = parse_number(text) catch _ { complex.zero }
+  _ = parse_fraction(text).rounded() catch _ { complex.zero }
 }

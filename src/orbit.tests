@@ -1,4 +1,4 @@
-import ./formula { parse, parse_fraction, parse_number }
+import ./formula { parse, parse_fraction }
 import ./method { Kind }
 import ./textbook { Textbook }
 
@@ -11,7 +11,7 @@ fn solver(
   Solver(roots.find(parse(text)), Method(kind, parse_fraction(damping)), max_steps)
 }
 
-fn Solver.ending(self, start: Str) -> Ending { @follow(parse_number(start)).ending }
+fn Solver.ending(self, start: Str) -> Ending { @follow(parse_fraction(start).rounded()).ending }
 
 test "Newton finds the square root of 2 as in the textbook" {
   orbit = solver("z^2 - 2").follow(complex.one)
