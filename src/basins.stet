@@ -15,9 +15,10 @@ pub type Basins {
   claim @pixels.size == @view.side * @view.side
   claim @counts.by_root.size == @solver.roots.distinct.size
 
-  // Each pixel ends as a trace from its middle does.
+  // Each pixel ends as a trace from its middle does, and after as many steps.
   claim every k in 0..@pixels.size {
     identical(@pixels[k].ending, @solver.follow(@view.guess(k)).ending)
+      and @pixels[k].steps == @solver.follow(@view.guess(k)).path.size - 1
   }
 
   // The counts for roots, cycles and undecided pixels add up to the picture's size.
@@ -35,6 +36,8 @@ pub spec fn Counts.are_of(self, pixels: [Pixel]) -> Bool {
 }
 
 pub fn Basins.new(solver: Solver, view: View) -> Basins {
+  claim identical(result.solver, solver) and identical(result.view, view)
+
   pixels = parallel.filled_by(view.pixel_count(), k => {
     orbit = solver.follow(view.guess(k))
     Pixel { ending: orbit.ending, steps: orbit.steps() }

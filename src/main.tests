@@ -185,6 +185,22 @@ test "the picture has a map for each method, and is the same every time" with sc
   })
 }
 
+test "the methods keep their order, and are the three usual ones if none is named" with scenarios {
+  with_tool(() => {
+    (arguments, titles) = each(
+      ("", "Newton; Halley; Newton, damped by 0.5"),
+      (
+        "-m HALLEY:1/4 -m newton:1-i -m halley",
+        "Halley, damped by 0.25; Newton, damped by 1 - i; Halley",
+      ),
+      ("-m halley -m newton -m halley", "Halley; Newton; Halley"),
+    )
+    lines = run_command("z^2-1 -s 1 {arguments}").stdout.lines()
+    expect lines.filter(line => line.starts_with("Newton") or line.starts_with("Halley")).join("; ")
+      == titles
+  })
+}
+
 test "a picture that can't be saved is an error" with scenarios {
   with_tool(() => {
     failed = run_command("z -s 1 -o missing/roots.svg")

@@ -39,6 +39,20 @@ pub data Mistake { message: Text }
 const default_methods: List<Text> = ["newton", "halley", "newton:0.5"]
 
 pub fn Options.request(self) -> Request {
+  claim if succeeds { result.max_steps == @steps and result.view.side == @size }
+
+  // The methods and the traces come in the order that they were typed in.
+  claim if succeeds and not @methods.is_empty() {
+    result.methods.size == @methods.size
+      and every k in 0..@methods.size { identical(result.methods[k], read_method(@methods[k])) }
+  }
+
+  claim if succeeds {
+    result.starts.size == @starts.size and every k in 0..@starts.size {
+      identical(result.starts[k], read_number("--trace", @starts[k].text()))
+    }
+  }
+
   names = if @methods.is_empty() { default_methods } else { @methods }
   methods = names.map(text => read_method(text))
   starts = @starts.map(text => read_number("--trace", text.text()))

@@ -23,7 +23,15 @@ pub type Study { pub readonly request: Request, pub readonly maps: List<Basins> 
     identical(map.solver.roots, @request.roots) and identical(map.view, @request.view)
   }
 
+  // Map k is of the k-th method that was asked for, with the step limit that was asked for.
+  claim every k in 0..@maps.size {
+    identical(@maps[k].solver.method, @request.methods[k])
+      and @maps[k].solver.max_steps == @request.max_steps
+  }
+
 pub fn Study.new(request: Request) -> Study {
+  claim identical(result.request, request)
+
   var maps = List<Basins>()
   for method in request.methods {
     maps.push(Basins(Solver(request.roots, method, request.max_steps), request.view))
