@@ -14,14 +14,35 @@ pub type Shade = Int where 0 <= it < shade_count
 
 pub fn Rgb.is_gray(self) -> Bool { @red == @green and @green == @blue }
 
+// Weighs the three parts as the eye does.
+fn Rgb.brightness(self) -> Int { 21 * Int(@red) + 72 * Int(@green) + 7 * Int(@blue) }
+
+pub spec fn Rgb.is_shade_of(self, root: Int) -> Bool {
+  0 <= root < max_degree and any shade in 0..shade_count { root_colors[root][shade] == self }
+}
+
 pub fn Rgb.hex(self) -> Text { "#{Int(@red).hex(2)}{Int(@green).hex(2)}{Int(@blue).hex(2)}" }
 
 // The method isn't a parameter, so a root has the same colors in every map.
 pub fn color(ending: Ending, shade: Shade) -> Rgb {
   claim result.is_gray() == (ending is not :root(_))
 
+  // A guess that reaches a root gets a shade of that root, and no guess gets one of another root.
+  claim every root: Int {
+    result.is_shade_of(root) == (ending is :root(own) and own == root)
+  }
+
+  // The grays are those that README.md lists.
+  claim match ending {
+    :root(_) => true
+    :cycle(_) => result.red >= 180
+    :undecided(:out_of_steps) => 120 <= result.red <= 150
+    :undecided(:rounding) => 60 <= result.red <= 100
+    :undecided(:ran_away) => result.red == 0
+  }
+
   match ending {
-    :root(root) => root_colors[root * shade_count + shade]
+    :root(root) => root_colors[root][shade]
     :cycle(_) => gray(u8(255 - 3 * shade))
     :undecided(:out_of_steps) => gray(140)
     :undecided(:rounding) => gray(90)
@@ -29,12 +50,33 @@ pub fn color(ending: Ending, shade: Shade) -> Rgb {
   }
 }
 
+pub proof fn higher_shades_are_darker(ending: Ending, low: Shade, high: Shade) {
+  require low < high, ending is :cycle(_) or (ending is :root(root) and 0 <= root < max_degree)
+
+  claim color(ending, high).brightness() < color(ending, low).brightness()
+}
+
 fn gray(level: u8) -> Rgb { Rgb { red: level, green: level, blue: level } }
 
 type Hued = Rgb where not it.is_gray()
 
-const root_colors: List<Hued> =
-  List.filled_by(max_degree * shade_count, k => mix(k / shade_count, k % shade_count))
+type Shades = List<Hued>
+  where it.size == shade_count and every high in 0..it.size {
+    every low in 0..high { it[high].brightness() < it[low].brightness() }
+  }
+
+// No two roots share a color, in any of their shades.
+type RootColors = List<Shades>
+  where it.size == max_degree and every root in 0..it.size {
+    every other in 0..root {
+      every rgb in it[root] {
+        every theirs in it[other] { rgb != theirs }
+      }
+    }
+  }
+
+const root_colors: RootColors =
+  List.filled_by(max_degree, root => List.filled_by(shade_count, shade => mix(root, shade)))
 
 // In degrees. The first few are the easiest to tell apart, and later rounds fill the gaps.
 const hues = [245.0, 65.0, 155.0, 335.0, 290.0, 20.0, 200.0, 110.0]

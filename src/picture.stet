@@ -114,6 +114,19 @@ fn pixel_colors(map: Basins, shading: Shading) -> List<Rgb> {
     result[k].is_gray() == (map.pixels[k].ending is not :root(_))
   }
 
+  // That hue is its own root's, and no other root's.
+  claim every k in 0..result.size {
+    every root: Int {
+      result[k].is_shade_of(root) == (map.pixels[k].ending is :root(own) and own == root)
+    }
+  }
+
+  // Its shade is for the number of steps in the trace from its middle.
+  claim every k in 0..result.size {
+    orbit = map.solver.follow(map.view.guess(k))
+    result[k] == palette.color(orbit.ending, shading.shade(orbit.path.size - 1))
+  }
+
   map.pixels.map(pixel => palette.color(pixel.ending, shading.shade(pixel.steps)))
 }
 

@@ -61,6 +61,11 @@ pub fn rows(map: Basins) -> List<Row> {
   claim result.sum(row => if row.is_detail { 0 } else { row.pixels })
     == map.view.side * map.view.side
 
+  // Each root's row has its own count, and the ending that its swatch is colored by.
+  claim result.size >= map.counts.by_root.size and every k, pixels in map.counts.by_root {
+    result[k].pixels == pixels and result[k].ending is some(:root(root)) and root == k
+  }
+
   var all = List<Row>()
   for k, pixels in map.counts.by_root {
     invariant all.sum(row => if row.is_detail { 0 } else { row.pixels })
