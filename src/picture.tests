@@ -1,0 +1,173 @@
+// These tests read the finished SVG back, as a viewer would, and set its parts beside each other.
+import ./complex
+import ./formula { max_degree, parse, parse_fraction }
+import ./method { Method }
+import ./orbit { Doubt }
+import ./study { Request }
+import ./view { View }
+
+const side = 21
+
+// Between them, these have traps, a repeated root, each kind of undecided pixel, and 64 roots.
+fn each_study() -> Study {
+  title = each("z^3 - 2z + 2", "(z - i)^2 (z^4 - 1)", "z^4 - 1", "z^64 - 1")
+  Study(Request {
+    title,
+    roots: roots.find(parse(title)),
+    view: View { center: complex.zero, radius: 1.3125, side },
+    methods: [
+      Method(:halley, parse_fraction("1")),
+      Method(:newton, parse_fraction("1")),
+      Method(:newton, parse_fraction("0.6 + 0.2i")),
+    ],
+    max_steps: 60,
+    starts: [Complex(0.3, 0.8), Complex(-0.9, 0.1)],
+  })
+}
+
+fn between(text: Str, before: Str, after: Str) -> Str {
+  (_, some(rest)) = text.cut_text(before) else panic("{before} is missing")
+  (inside, some(_)) = rest.cut_text(after) else panic("{after} is missing")
+  inside
+}
+
+fn whole(digits: Str) -> Int { digits.replace(",", "").to_int() else panic("not a number") }
+
+fn fill(element: Str) -> Text { between(element, "fill='", "'") }
+
+fn words(element: Str) -> Text { between(element, ">", "<") }
+
+// Returns the heading, and then each method's part of the picture from its title on.
+fn sections(study: Study) -> List<Text> {
+  draw(study).split_text("font-size='18'").map(section => Text(section))
+}
+
+// Returns the color of each pixel of the section's map, in rows from the top left.
+fn painted(section: Str) -> List<Text> {
+  var colors = List.filled(side * side, Text(""))
+  for path in between(section, "class='map'", "</svg>").lines()[1..] {
+    for run in between(path, " d='", "z'").split('z') {
+      first = whole(between(run, " ", "h")) * side + whole(between(run, "M", " "))
+      for k in first..first + whole(between(run, "h", "v")) {
+        expect colors[k] == ""
+        colors[k] = fill(path)
+      }
+    }
+  }
+
+  colors
+}
+
+// A swatch, with the two texts that follow it. In a table, the second one is the count.
+data Key { color: Text, label: Text, next: Text }
+
+fn keys(section: Str) -> List<Key> {
+  lines = section.lines()
+  var found = List<Key>()
+  for k, line in lines {
+    if not line.contains("width='12' height='12'") { continue }
+    found.push(Key { color: fill(line), label: words(lines[k + 1]), next: lines[k + 2] })
+  }
+
+  found
+}
+
+// Returns the root that a color is a shade of.
+fn owners() -> Map<Text, Int> {
+  var found = Map<Text, Int>()
+  for root in 0..max_degree {
+    for shade in 0..palette.shade_count { found[palette.color(:root(root), shade).hex()] = root }
+  }
+
+  found
+}
+
+test "each map shows its own method's pixels, in the shades of the scale below it" {
+  study = each_study()
+  drawn = sections(study)[1..]
+  expect drawn.size == study.maps.size
+  for k, section in drawn {
+    map = study.maps[k]
+    expect words(section) == study.request.methods[k].title()
+
+    scale = section.lines().filter(line => line.contains("width='8'")).map(line => fill(line))
+    expect scale
+      == List.filled_by(palette.shade_count, shade => palette.color(:root(0), shade).hex())
+
+    labels = section.lines().filter(line => line.contains(" or ")).map(line => words(line))
+    shading = Shading {
+      fewest: whole(labels[0].trim_suffix(" or fewer steps")),
+      most: whole(labels[1].trim_suffix(" or more")),
+    }
+
+    expect shading == Shading.fit(map.pixels)
+    expect painted(section)
+      == map.pixels.map(pixel => palette.color(pixel.ending, shading.shade(pixel.steps)).hex())
+  }
+}
+
+test "a root's swatch is the same in the legend and each table, and has its pixels' hue" {
+  study = each_study()
+  found = study.request.roots
+  drawn = sections(study)
+  legend = keys(drawn[0])
+  owner = owners()
+  expect legend.size == found.distinct.size
+  for root, key in legend {
+    expect key.label == "root {root + 1} = {report.root_value(found, root)}"
+    expect owner.get(key.color) == root
+  }
+
+  for section in drawn[1..] {
+    colors = painted(section)
+    for root, row in keys(section)[..legend.size] {
+      expect row.label == "root {root + 1}" and row.color == legend[root].color
+      expect whole(words(row.next)) == colors.count(color => owner.get(color) == root)
+    }
+  }
+}
+
+test "a gray swatch has the color of the pixels that its row counts" {
+  study = each_study()
+  cycle_grays = List.filled_by(palette.shade_count, k => "#{(255 - 3 * k).hex(2).repeat(3)}")
+  for section in sections(study)[1..] {
+    colors = painted(section)
+    var uncounted = colors.count(color => color[1..3] == color[3..5] and color[3..5] == color[5..])
+    for row in keys(section)[study.request.roots.distinct.size..] {
+      uncounted -= whole(words(row.next))
+      if Doubt.all.any(doubt => doubt.label == row.label) {
+        expect whole(words(row.next)) == colors.count(color => color == row.color)
+      } else {
+        // No map here has more than one cycle.
+        expect row.label.starts_with("period") and cycle_grays.has(row.color)
+        expect whole(words(row.next)) == colors.count(color => cycle_grays.has(color))
+      }
+    }
+
+    expect uncounted == 0
+  }
+}
+
+// Returns the place on a map, which is 480 wide, of a point in each_study's view.
+fn place(z: Complex) -> Text {
+  "{(240.0 + z.re * 240.0 / 1.3125).to_fixed(1)} {(240.0 - z.im * 240.0 / 1.3125).to_fixed(1)}"
+}
+
+fn is_in_view(z: Complex) -> Bool { max(z.re.abs(), z.im.abs()) < 1.3125 }
+
+test "each map numbers the roots where they are, and draws its own method's traces" {
+  study = each_study()
+  for k, section in sections(study)[1..] {
+    for root, zero in study.request.roots.distinct {
+      if not is_in_view(zero.at) { continue }
+      expect between(section, "translate({place(zero.at)})", "</text>").ends_with(">{root + 1}")
+    }
+
+    for trace, start in study.request.starts {
+      path = study.maps[k].solver.follow(start).path
+      dots = path.filter(z => is_in_view(z)).map(z => "M{place(z)}h0").join("")
+      expect section.contains("d='{dots}' stroke='{overlay.trace_color(trace)}'")
+      expect between(section, "translate({place(start)})", "</text>").ends_with([">A", ">B"][trace])
+    }
+  }
+}
