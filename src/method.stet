@@ -14,6 +14,7 @@ pub table Kind | title: Str | bend: F64 {
 pub type Damping = Complex where it.re > 0.0
 
 pub type Method { pub readonly kind: Kind, pub readonly damping: Damping, exact_damping: Fraction }
+  claim identical(@damping, @exact_damping.rounded())
 
 pub data Step {
   size: Complex,  // The next guess is this much less.
@@ -21,6 +22,8 @@ pub data Step {
 }
 
 pub fn Method.new(kind: Kind, damping: Fraction) -> Method {
+  claim result.kind == kind and result.exact_damping == damping
+
   Method { kind, damping: damping.rounded(), exact_damping: damping }
 }
 
@@ -74,12 +77,28 @@ fn Method.step_at_flat_point(self) -> Step {
   }
 }
 
+// On z^n, a step damped by a multiplies a guess by 1 - a/n for Newton, and by 1 - 2a/(n + 1) for
+// Halley. This has the sign of that factor's size less 1, with the fractions multiplied out.
+pub spec fn Method.growth(self, n: Int) -> Int {
+  re = @exact_damping.numerator.re.value()
+  im = @exact_damping.numerator.im.value()
+  one = @exact_damping.denominator.value()
+  match @kind {
+    :newton => squared(n * one - re) + squared(im) - squared(n * one)
+    :halley => squared((n + 1) * one - 2 * re) + squared(2 * im) - squared((n + 1) * one)
+  }
+}
+
+spec fn squared(x: Int) -> Int { x * x }
+
 // Whether the method pushes distant guesses farther out, on a polynomial of degree n.
 //
 // Far from the roots, a step damped by a multiplies a guess by 1 - 2a/d, where d is 2n for Newton
 // and n + 1 for Halley. Its size is above 1 just if |a|^2 > d Re a. This is worked out exactly,
 // since rounding would tip a tie such as a = 0.8 + 1.6i, d = 4.
 pub fn Method.pushes_out(self, degree: Int) -> Bool {
+  claim result == (@growth(degree) > 0)
+
   d = match @kind {
     :newton => 2 * degree
     :halley => degree + 1

@@ -27,7 +27,7 @@ pub type Solver {
   targets: List<Target>,
   pushes_out: Bool,
 }
-  claim @pushes_out == @method.pushes_out(@roots.degree)
+  claim @pushes_out == (@method.growth(@roots.degree) > 0)
   claim @targets.size == @roots.distinct.size
   claim every k in 0..@targets.size {
     identical(@targets[k].safe_radius, @method.safe_radius(@roots, k))
