@@ -174,6 +174,28 @@ test "a step that divides by zero or passes 1e140 runs away under any method" wi
   })
 }
 
+fn root_rows(arguments: Str) -> List<Text> {
+  run_command(arguments).stdout
+    .lines()
+    .filter(line => line.starts_with("  root") and line.ends_with("%"))
+    .map(line => line.words().list().join(" "))
+}
+
+test "a root doesn't get the guesses that only circle it, however close they are" with scenarios {
+  with_tool(() => {
+    // Beside the triple root, a step multiplies a guess by -0.6 - 0.8i, whose size is exactly 1.
+    expect root_rows("'z^3(z-1)' -m newton:4.8+2.4i -c 0 -r 1e-20 -s 4")
+      == ["root 1 (doesn't attract) 0 0.0%", "root 2 (doesn't attract) 0 0.0%"]
+  })
+}
+
+test "a root is marked if it doesn't attract, but not if it does so very slowly" with scenarios {
+  with_tool(() => {
+    expect root_rows("'z(z-1)^2' -m newton:2.5 -m newton:1e-30 -c 2 -s 1")
+      == ["root 1 (doesn't attract) 0 0.0%", "root 2 1 100.0%", "root 1 0 0.0%", "root 2 0 0.0%"]
+  })
+}
+
 test "the picture has a map for each method, and is the same every time" with scenarios {
   with_tool(() => {
     expect run_command("z^3-1 -s 8").exit_code == 0

@@ -1,5 +1,6 @@
 // The root-finding methods. A step is worked out from the roots and not from the coefficients,
 // whose sum is mostly rounding noise near a repeated root.
+import big { Integer }
 import ./complex { Complex }
 import ./gaussian { Fraction }
 import ./roots { Roots }
@@ -91,21 +92,36 @@ pub spec fn Method.growth(self, n: Int) -> Int {
 
 spec fn squared(x: Int) -> Int { x * x }
 
-// Whether the method pushes distant guesses farther out, on a polynomial of degree n.
-//
-// Far from the roots, a step damped by a multiplies a guess by 1 - 2a/d, where d is 2n for Newton
-// and n + 1 for Halley. Its size is above 1 just if |a|^2 > d Re a. This is worked out exactly,
-// since rounding would tip a tie such as a = 0.8 + 1.6i, d = 4.
+// Whether the method pushes distant guesses farther out. Far from its roots, a polynomial of degree
+// n looks like z^n.
 pub fn Method.pushes_out(self, degree: Int) -> Bool {
   claim result == (@growth(degree) > 0)
 
-  d = match @kind {
-    :newton => 2 * degree
-    :halley => degree + 1
-  }
+  @pull(degree).sign() < 0
+}
 
+// Whether the method draws in the guesses beside a root. There, a polynomial looks like z^m, where
+// m is the root's multiplicity.
+pub fn Method.attracts(self, multiplicity: Int) -> Bool {
+  claim result == (@growth(multiplicity) < 0)
+
+  @pull(multiplicity).sign() > 0
+}
+
+// On z^n, a step damped by a multiplies a guess by 1 - 2a/d, for this d.
+fn Method.divisor(self, n: Int) -> Int {
+  match @kind {
+    :newton => 2 * n
+    :halley => n + 1
+  }
+}
+
+// That factor's size is below 1 just if d Re a - |a|^2 is above 0. This returns that difference,
+// times the square of a's denominator. It's exact, since rounding would tip a tie such as
+// a = 0.8 + 1.6i, d = 4.
+fn Method.pull(self, n: Int) -> Integer {
   Fraction { numerator, denominator } = @exact_damping
-  numerator.abs_squared().compare(numerator.re.mul(denominator).mul_int(d)) > 0
+  numerator.re.mul(denominator).mul_int(@divisor(n)).sub(numerator.abs_squared())
 }
 
 // Returns a distance from the root within which every guess converges to it. It's 0 if the root
@@ -115,15 +131,18 @@ pub fn Method.pushes_out(self, degree: Int) -> Bool {
 // other roots. While u <= 1/4, an undamped step covers a share of e that's within 2u of `share`. So
 // a step multiplies e by at most rate + 2u |damping|, which is below 1 for u <= slack.
 pub fn Method.safe_radius(self, roots: Roots, root: Int) -> F64 {
+  claim if @growth(roots.distinct[root].multiplicity) >= 0 { result == 0.0 }
+
   multiplicity = roots.distinct[root].multiplicity
-  share = match @kind {
-    :newton => 1.0 / F64(multiplicity)
-    :halley => 2.0 / F64(multiplicity + 1)
-  }
+  if not @attracts(multiplicity) { return 0.0 }
 
+  share = 2.0 / F64(@divisor(multiplicity))
   rate = complex.one.distance(@damping * share)
-  if rate >= 1.0 { return 0.0 }
 
-  slack = (1.0 - rate) / (4.0 * @damping.abs())
+  // 1 - rate may be lost to rounding, but 1 - rate^2 is the pull times share^2.
+  denominator = @exact_damping.denominator
+  pull =
+    @pull(multiplicity).divide_to_float(denominator.mul(denominator)) else panic("it's below d^2")
+  slack = pull * share * share / (1.0 + rate) / (4.0 * @damping.abs())
   roots.gap(root) * slack / (F64(roots.degree - multiplicity) + slack)
 }

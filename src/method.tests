@@ -77,3 +77,25 @@ test "the smallest and largest factors can push guesses out or not" {
   expect not method_of(kind, each("1e-100", "1e-100 + 1e-60i")).pushes_out(3)
   expect method_of(kind, each("1e100", "1e-100 + 1e-40i")).pushes_out(3)
 }
+
+test "a root that a method only circles has no safe radius, but one that's a hair inside does" {
+  turn = each("-1", "i", "0.6 + 0.8i", "-0.6 - 0.8i", "0.96 - 0.28i", "(5 + 12i)/13")
+  for m in 1..64 {
+    found = roots_of("z^{m} (z - 1)")
+    for (kind, scale) in [(Kind.newton, "{m}"), (Kind.halley, "({m} + 1)/2")] {
+      // With this damping, a step multiplies a guess beside 0 by `turn` times the size.
+      methods = ["0.5", "1 - 1e-40", "1", "1 + 1e-40"].map(
+        size => method_of(kind, "{scale} (1 - ({turn})({size}))")
+      )
+      expect methods.map(method => method.safe_radius(found, 0) > 0.0) == [true, true, false, false]
+    }
+  }
+}
+
+test "the safe radius is the one that its argument gives" {
+  // A step halves the distance, so the slack is 1/4. Two other roots are 3 away.
+  expect method_of(:newton, "0.5").safe_radius(roots_of("z (z - 3)^2"), 0).is_near(1.0 / 3.0, 1e-15)
+
+  // At the double root a step leaves 2/3 of the distance, so the slack is 1/6.
+  expect method_of(:halley, "0.5").safe_radius(roots_of("z (z - 3)^2"), 1).is_near(3.0 / 7.0, 1e-15)
+}

@@ -71,12 +71,8 @@ pub fn rows(map: Basins) -> List<Row> {
     invariant all.sum(row => if row.is_detail { 0 } else { row.pixels })
       == map.counts.by_root[..k].sum()
 
-    note = if map.solver.method.safe_radius(map.solver.roots, k) > 0.0 {
-      ""
-    } else {
-      " (doesn't attract)"
-    }
-
+    attracts = map.solver.method.attracts(map.solver.roots.distinct[k].multiplicity)
+    note = if attracts { "" } else { " (doesn't attract)" }
     all.push(Row { label: "root {k + 1}{note}", pixels, ending: :root(k) })
   }
 
