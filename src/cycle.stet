@@ -30,18 +30,28 @@ pub fn detect(path: [Complex], landmark: Int, next: fn(Complex) -> Complex) -> C
   gap = z.distance(path[landmark])
   if stride == 0.0 or gap > return_share * stride { return none }
 
-  var lap: List<Complex> = [z]
-  for k in 0..path.size - 1 - landmark { lap.push(next(lap[k])) }
+  // These are the lap since the landmark, and the one after it.
+  lap = path.size - 1 - landmark
+  var laps = copy path[landmark..]
+  for _ in 0..lap { laps.push(next(laps[laps.size - 1])) }
 
   // If the gap grows, the guess is only passing a cycle that repels it.
-  if not (z.distance(lap[lap.size - 1]) <= max(gap, noise_share * (z.abs() + stride))) {
-    return none
-  }
+  if not (z.distance(laps[2 * lap]) <= max(gap, noise_share * (z.abs() + stride))) { return none }
 
   // A guess that closes in from alternate sides comes back closer after two laps than after one.
-  period =
-    1 + (lap[1..].find_where(later => later.distance(z) <= match_share * stride) else lap.size - 2)
-  of(lap[..period])
+  for period in 2..=lap {
+    if repeats(laps, period) { return of(laps[lap..lap + period]) }
+  }
+
+  none
+}
+
+// Every guess has to come back, and not just one. After a very long step, any two guesses would
+// seem close.
+fn repeats(guesses: [Complex], period: Int) -> Bool {
+  every k in period..guesses.size {
+    guesses[k].distance(guesses[k - period]) <= match_share * guesses[k].distance(guesses[k - 1])
+  }
 }
 
 pub fn of(points: [Complex]) -> Cycle {

@@ -211,3 +211,17 @@ test "a stopped guess has run away just if it's far out, and the textbook pushes
     expect (doubt is :ran_away) == (is_far and is_pushed)
   }
 }
+
+test "a guess that's flung far and comes straight back isn't in a cycle" {
+  // On a cubic, these factors bring a distant guess back in one step.
+  expect solver("(z - 1)^2 (z + 1)", damping: "3").ending("-0.33333333333") == :root(1)
+  expect solver("(z - 1)^2 (z + 1)", :halley, "2").ending("-1/3 + 0.4714045208i") == :root(1)
+}
+
+test "a guess that swings ever wider isn't in a cycle" {
+  // Each step takes z to 1 / z^2.
+  swinging = solver("z^3 - 1", damping: "3")
+  for k in 1..=300 {
+    expect swinging.follow(complex.polar(F64(k) / 140.5, F64(k))).ending is :undecided(_)
+  }
+}
