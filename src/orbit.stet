@@ -115,6 +115,9 @@ pub fn Solver.follow(self, start: Complex) -> Orbit {
 
     if step.size == complex.zero { return Orbit { path, ending: :cycle(cycle.of([z])) } }
     if cycle.detect(path, landmark, guess => @next(guess)) is some(trap) {
+      // A guess that lands on a root may be left circling it at the distance of a rounding error.
+      if trap.width <= drift { return Orbit { path, ending: :undecided(:rounding) } }
+
       path.truncate(trap.first_lap_end(path))
       return Orbit { path, ending: :cycle(trap) }
     }

@@ -225,3 +225,11 @@ test "a guess that swings ever wider isn't in a cycle" {
     expect swinging.follow(complex.polar(F64(k) / 140.5, F64(k))).ending is :undecided(_)
   }
 }
+
+test "a rounding error that circles a root isn't a cycle, but a small true one is" {
+  // This damping turns a guess a quarter of the way around a root, and the first step lands on 1 -
+  // i.
+  turning = solver("z^2 - z + 1 + i", damping: "1 + i")
+  expect turning.ending("1.5 + 0.5i") == :undecided(:rounding)
+  expect solver("z - 1", damping: "1 + i").cycle_from("1 + 1e-12").period == 4
+}
