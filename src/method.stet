@@ -20,6 +20,7 @@ pub type Method { pub readonly kind: Kind, pub readonly damping: Damping, exact_
 pub data Step {
   size: Complex,  // The next guess is this much less.
   stretch: F64,   // The step multiplies a small error in the guess by this.
+  blur: F64,      // The step's own rounding errors are in proportion to this length.
 }
 
 pub fn Method.new(kind: Kind, damping: Fraction) -> Method {
@@ -39,10 +40,13 @@ pub fn Method.step(self, roots: Roots, z: Complex) -> Step {
   var slope = Complex(F64(roots.degree), 0.0)  // p'/p
   var curve = complex.zero                     // p''/p'
   var curve_fall = complex.zero                // -(p''/p')'
+  var curve_bulk = 0.0                         // the sum of the squared sizes of curve's terms
   for k, root in roots.distinct {
     inverse = (z - root.at).reciprocal()
     slope = slope * inverse
-    curve += inverse * F64(root.multiplicity - 1)
+    term = inverse * F64(root.multiplicity - 1)
+    curve += term
+    curve_bulk += term.abs_squared()
     curve_fall += inverse * inverse * F64(root.multiplicity - 1)
 
     // Taking the roots and the flat points in turn keeps the product from overflowing.
@@ -53,12 +57,17 @@ pub fn Method.step(self, roots: Roots, z: Complex) -> Step {
     flat_inverse = offset.reciprocal()
     slope = slope * offset
     curve += flat_inverse
+    curve_bulk += flat_inverse.abs_squared()
     curve_fall += flat_inverse * flat_inverse
   }
 
   undamped = (slope - curve * @kind.bend).reciprocal()
   size = @damping * undamped
   divisor_rise = slope * (curve - slope) + curve_fall * @kind.bend
+
+  // If the terms of Halley's divisor nearly cancel, what's left of it is mostly rounding.
+  bulk = slope.abs_squared() + curve_bulk * @kind.bend * @kind.bend
+  cancellation = max(bulk * undamped.abs_squared(), 1.0)
   Step {
     // Rounding mustn't lift a real guess off the real line, to roots that it can never reach.
     size: if roots.is_real and @damping.im == 0.0 and z.im == 0.0 {
@@ -67,14 +76,15 @@ pub fn Method.step(self, roots: Roots, z: Complex) -> Step {
       size
     },
     stretch: (complex.one + divisor_rise * undamped * size).abs(),
+    blur: (size.abs_squared() * cancellation).sqrt(),
   }
 }
 
 // Newton's method divides by the slope, and Halley's multiplies by it.
 fn Method.step_at_flat_point(self) -> Step {
   match @kind {
-    :newton => Step { size: Complex(F64.infinity(), 0.0), stretch: F64.infinity() }
-    :halley => Step { size: complex.zero, stretch: 1.0 }
+    :newton => Step { size: Complex(F64.infinity(), 0.0), stretch: F64.infinity(), blur: 0.0 }
+    :halley => Step { size: complex.zero, stretch: 1.0, blur: 0.0 }
   }
 }
 

@@ -109,11 +109,13 @@ pub fn Solver.follow(self, start: Complex) -> Orbit {
     if not (next.abs() < overflow_size) { return Orbit { path, ending: :undecided(:ran_away) } }
 
     noise = noise_share * (z.abs() + distance)
-    drift =
-      step.stretch * (drift + noise) + noise + noise_share * F64(@roots.degree) * step.size.abs()
+    drift = step.stretch * (drift + noise) + noise + noise_share * F64(@roots.degree) * step.blur
     path.push(next)
 
-    if step.size == complex.zero { return Orbit { path, ending: :cycle(cycle.of([z])) } }
+    if step.size == complex.zero and step.blur == 0.0 {
+      return Orbit { path, ending: :cycle(cycle.of([z])) }
+    }
+
     if cycle.detect(path, landmark, guess => @next(guess)) is some(trap) {
       // A guess that lands on a root may be left circling it at the distance of a rounding error.
       if trap.width <= drift { return Orbit { path, ending: :undecided(:rounding) } }

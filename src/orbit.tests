@@ -233,3 +233,22 @@ test "a rounding error that circles a root isn't a cycle, but a small true one i
   expect turning.ending("1.5 + 0.5i") == :undecided(:rounding)
   expect solver("z - 1", damping: "1 + i").cycle_from("1 + 1e-12").period == 4
 }
+
+test "where Halley's method divides by zero, rounding doesn't make up a step" {
+  // At 0 each of these has 2p'^2 = p p'', and that difference is flat there too.
+  text = each(
+    "z^3 + z^2 + z + 1",
+    "z^5 + z^4 + z^3 + z^2 + z + 1",
+    "z^3 + 3z^2 + 9z + 27",
+    "z^3 - (1 + i) z^2 + 2i z + 2 - 2i",
+  )
+  expect solver(text, :halley, each("1", "0.5", "4")).ending("0")
+    is :undecided(:rounding | :ran_away)
+}
+
+test "a step that's mostly rounding doesn't choose a root" {
+  // The true steps are to 1e20 and -1e20, but the terms of p''/p' that cancel are far larger than
+  // p'/p.
+  expect solver(each("z^20 + 1e-20 z - 1", "z^20 - 1e-20 z - 1"), :halley).ending("0")
+    == :undecided(:rounding)
+}
