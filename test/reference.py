@@ -1,26 +1,62 @@
 #!/usr/bin/env python3
-"""Checks the saved picture, pixel by pixel, against the textbook methods run with 55 digits.
+"""Checks the saved picture, pixel by pixel, against the textbook methods run with 55 digits or more.
 
-It shares no code with the program, and reads only the SVG and the report.
+It shares no code with the program, and reads only the SVG and the report. Its rules are those of
+README.md and NOTES.md.
 """
+import math
 import os
 import re
 import subprocess
+import tempfile
 import xml.etree.ElementTree as xml
-from collections import Counter
+from collections import Counter, namedtuple
 from decimal import Decimal, getcontext
+from multiprocessing import Pool
 
-getcontext().prec = 55
 SVG = "{http://www.w3.org/2000/svg}"
 SIDE = 17  # An odd number puts pixels on both axes, as well as on the diagonals.
 NUDGE = Decimal("1e-14")
-METHODS = [("newton", "1"), ("halley", "1"), ("newton", "0.5"), ("halley", "1.5"), ("newton", "2.3")]
-POLYNOMIALS = [  # Coefficients begin with the highest power.
-    [1, 0, -2, 2],        # has a trap
-    [1, 0, 0, 0, -1],     # never converges on the diagonals
-    [1, 0, -3, 2],        # has a double root
-    [1, 0, 0, 1, 1],      # never converges on the real line
+ZERO = (Decimal(0), Decimal(0))
+
+REAL = [("newton", 1), ("halley", 1), ("newton", 0.5), ("halley", 1.5), ("newton", 2.3)]
+COMPLEX = [("newton", 1), ("halley", 1), ("newton", 1 + 0.6j), ("halley", 0.5 - 0.5j)]
+CASES = [  # Each has coefficients from the highest power down, methods, a step limit and maybe digits.
+    ([1, 0, -2, 2], REAL, 500),                # has a trap
+    ([1, 0, 0, 0, -1], REAL, 500),             # never converges on the diagonals
+    ([1, 0, -3, 2], REAL, 500),                # has a double root
+    ([1, 0, 0, 1, 1], REAL, 500),              # never converges on the real line
+    ([1, 0, 2, 2j], COMPLEX, 40),              # has a trap on the imaginary axis
+    ([1j, 0, 3j, 2], COMPLEX, 40),             # has a double root at i
+    ([2 - 1j, 0, 0, 1 + 1j, -0.5j], COMPLEX, 25),
+    ([1, 0, 0, 1, 1], COMPLEX, 40),            # A complex factor does leave the real line.
+    # Distant guesses are pushed out slowly or quickly, or kept at their distance.
+    ([1, 0, -1], [("newton", 5), ("newton", 300 + 400j), ("newton", 0.8 + 1.6j), ("halley", 1 + 2j)], 70),
+    ([1, 0, 0, -1], [("halley", 7)], 25),
+    # Under newton:3, guesses swing between ever nearer 0 and ever farther out, which takes more digits.
+    ([1, 0, 0, -1], [("newton", 3)], 25, 400),
+    # The step from 1.5 + 0.5i lands on a root that this method only circles.
+    ([1, -1, 1 + 1j], [("newton", 1 + 1j)], 40),
+    # Halley's method divides by zero at 0, where rounding might make up a step.
+    ([1, 1, 1, 1, 1, 1], [("halley", 1)], 120),
+    # Every guess is on a cycle, of period 2 and then 4.
+    ([1, -1j], [("newton", 2), ("halley", 1 + 1j)], 40),
 ]
+
+# `end` is "root", "cycle", "overflow" or "open". A cycle's path has gone around it at least once.
+Orbit = namedtuple("Orbit", "path end period", defaults=[None])
+
+
+def exact(number):
+    return Decimal(repr(number.real)), Decimal(repr(number.imag))
+
+
+def typed(number):
+    return f"({number.real:g}{number.imag:+g}i)"
+
+
+def read_number(text):
+    return complex(text.replace(" ", "").replace("i", "j"))
 
 
 def times(a, b):
@@ -37,26 +73,116 @@ def over(a, b):
     return re_ / size, im / size
 
 
-def limit(coefficients, kind, damping, z):
-    """Returns the root that z converges to and the steps that it takes, or None."""
-    zero = (Decimal(0), Decimal(0))
-    for steps in range(600):
-        p = slope = curve = zero
-        for c in coefficients:
-            curve = mix(1, times(curve, z), 2, slope)
-            slope = mix(1, times(slope, z), 1, p)
-            p = mix(1, times(p, z), c, (1, 0))
+def evaluate(coefficients, z):
+    """Returns p, p' and p''/2 at z."""
+    x, y = z
+    a = b = c = d = e = f = Decimal(0)
+    for re_, im in coefficients:
+        e, f = e * x - f * y + c, e * y + f * x + d
+        c, d = c * x - d * y + a, c * y + d * x + b
+        a, b = a * x - b * y + re_, a * y + b * x + im
+    return (a, b), (c, d), (e, f)
+
+
+def follow(coefficients, kind, damping, z, steps, shake):
+    """Each step is put off by `shake` of its size and the guess's, as rounding might do."""
+    path, visits = [], {}
+    for n in range(steps + 1):
+        path.append(complex(*z))
+        p, slope, half_curve = evaluate(coefficients, z)
         if abs(p[0]) + abs(p[1]) < Decimal("1e-40"):
-            return complex(*z), steps
+            return Orbit(path, "root")
+        # A guess that repeats to a float's last digit is in a cycle, unless it's beside a root.
+        if visits.setdefault(path[n], n) != n and abs(p[0]) + abs(p[1]) > Decimal("1e-9"):
+            return Orbit(path, "cycle", shortest_period(path))
+        if kind == "halley" and slope == ZERO:
+            continue
         try:
             if kind == "newton":
                 step = over(p, slope)
             else:
-                step = over(times(p, slope), mix(1, times(slope, slope), Decimal("-0.5"), times(p, curve)))
+                step = over(times(p, slope), mix(1, times(slope, slope), -1, times(p, half_curve)))
         except ArithmeticError:
+            return Orbit(path, "overflow")
+        error = shake * sum(map(abs, z + step)) if shake else Decimal(0)
+        z = mix(1, (z[0] + error, z[1] + error / 3), -1, times(damping, step))
+        if abs(complex(*z)) >= 1e140:
+            return Orbit(path, "overflow")
+    period = shortest_period(path)
+    return Orbit(path, "cycle" if period else "open", period)
+
+
+def shortest_period(path, share=1e-9):
+    """Returns how many steps ago the path was where it is now, to within a share of its last step."""
+    near = share * abs(path[-1] - path[-2])
+    return next((k for k in range(1, len(path)) if abs(path[-1] - path[-1 - k]) <= near), None)
+
+
+class Map:
+    """What one method truly does to one polynomial."""
+
+    def __init__(self, coefficients, roots, kind, damping, limit):
+        self.coefficients = [exact(c) for c in coefficients]
+        self.roots, self.kind, self.damping, self.limit = roots, kind, exact(damping), limit
+
+    def orbit(self, start, nudge=0, shake=0):
+        # It goes on past the limit, since it takes more steps to come within 1e-40 of a root.
+        start, steps = (start[0] + nudge, start[1] + nudge), max(self.limit + 100, 300)
+        return follow(self.coefficients, self.kind, self.damping, start, steps, shake)
+
+    def gap(self, root):
+        others = [abs(at - self.roots[root]) for k, at in enumerate(self.roots) if k != root]
+        return min(others, default=max(abs(self.roots[root]), 1))
+
+    def arrival(self, orbit):
+        """Returns the root that the orbit converges to and the steps that it takes, or None."""
+        if orbit.end != "root":
             return None
-        z = mix(1, z, -Decimal(damping), step)
-    return None
+        end = orbit.path[-1]
+        [root] = [k for k, at in enumerate(self.roots) if abs(at - end) < 1e-5]
+        near = 1e-8 * min(max(abs(end), 1), self.gap(root))
+        return root, next(n for n, z in enumerate(orbit.path) if abs(z - end) <= near)
+
+    def has_run_away(self, orbit):
+        if len(orbit.path) <= self.limit:
+            return orbit.end == "overflow"
+        degree = len(self.coefficients) - 1
+        scale = Decimal(degree if self.kind == "newton" else (degree + 1) / 2)
+        is_pushed = (scale - self.damping[0]) ** 2 + self.damping[1] ** 2 > scale**2
+        reach = max([self.gap(0)] + [abs(z - self.roots[0]) for z in self.roots + orbit.path[:1]])
+        return is_pushed and abs(orbit.path[self.limit] - self.roots[0]) > 1000 * reach
+
+    def is_touchy(self, start, orbit):
+        """Whether errors in each step's last digits change its path or its end, within the limit."""
+        if self.kind == "halley" and orbit.end == "overflow" and len(orbit.path) == 1:
+            return True  # Its divisor is a difference, which rounding may keep from being 0.
+        shaken = self.orbit(start, shake=NUDGE)
+        if 1 < len(orbit.path) <= self.limit and orbit.end != shaken.end:
+            return True
+        return any(abs(a - b) > 1e-6 * abs(a) for a, b in zip(orbit.path[: self.limit + 1], shaken.path))
+
+
+def check_gray(truth, start, look):
+    """Checks that a gray pixel has the right kind of gray, and returns its orbit."""
+    orbit = truth.orbit(start)
+    arrival = truth.arrival(orbit)
+    if arrival and arrival[1] <= truth.limit:
+        # A guess that converges may only be gray if its last digits decide its path.
+        nudged = truth.orbit(start, NUDGE)
+        assert len(nudged.path) != len(orbit.path), "it converges"
+        # One that lands right on a root that doesn't attract may be left beside it, out of steps.
+        assert look == "lost to rounding" or (look == "out of steps" and nudged.end != "root"), "it converges"
+    if look == "cycles":
+        assert orbit.end == "cycle", "it isn't in a cycle"
+    elif look == "ran away":
+        assert truth.has_run_away(orbit), "it doesn't run away"
+    elif look == "out of steps":
+        assert not truth.has_run_away(orbit), "it runs away"
+        # It takes a few laps to notice a cycle.
+        assert not shortest_period(orbit.path[: truth.limit // 2], 1e-10), "it's in a cycle"
+    else:
+        assert truth.is_touchy(start, orbit), "rounding doesn't matter to it"
+    return orbit
 
 
 def read_pixels(drawn_map):
@@ -70,47 +196,94 @@ def read_pixels(drawn_map):
     return pixels
 
 
-def is_gray(color):
-    return color[1:3] == color[3:5] == color[5:7]
+def gray_look(color):
+    """Returns the row that counts a gray, or None if the color has a hue."""
+    if not color[1:3] == color[3:5] == color[5:7]:
+        return None
+    if int(color[1:3], 16) >= 180:
+        return "cycles"
+    return {"#000000": "ran away", "#8c8c8c": "out of steps", "#5a5a5a": "lost to rounding"}[color]
 
 
-def check(coefficients):
-    formula = " + ".join(f"{c}z^{k}" for k, c in enumerate(reversed(coefficients)))
+def shade(steps, fewest, most):
+    return min(max(round(23 * math.log(max(steps, 1) / fewest) / math.log(most / fewest)), 0), 23)
+
+
+def check_table(table, root_count, seen, laps):
+    counts = [int(n) for n in re.findall(r"^  \w.*? (\d+) +\S+%$", table, re.MULTILINE)]
+    doubts = ["ran away", "out of steps", "lost to rounding"]
+    undecided = sum(seen[doubt] for doubt in doubts)
+    assert counts == [seen[k] for k in range(root_count)] + [seen["cycles"], undecided, SIDE * SIDE]
+
+    details = [(label, int(n)) for label, n in re.findall(r"^    (\w.*?) +(\d+) +\S+%$", table, re.MULTILINE)]
+    assert [row for row in details if row[0] in doubts] == [(d, seen[d]) for d in doubts if seen[d]]
+    assert sum(n for label, n in details if label not in doubts) == seen["cycles"]
+    for label, n in details:
+        if label.startswith("period"):
+            period, points = re.fullmatch(r"period (\d+): (.*?)(?: → …)?", label).groups()
+            points = [read_number(text) for text in points.split("→")]
+            assert n == sum(len(lap) == int(period) and visits(lap, points) for lap in laps), label
+
+
+def visits(lap, points):
+    """Whether a lap goes through these rounded points in turn."""
+    near = 2e-3 * max(map(abs, lap + [1]))  # They have four digits of the cycle's size.
+    return any(
+        all(abs(z - point) < near for z, point in zip(lap[k:] + lap[:k], points))
+        for k in range(len(lap))
+    )
+
+
+def check(coefficients, methods, limit, digits=55):
+    """Checks one picture, and returns how many pixels of each kind it has."""
+    getcontext().prec = digits
+    formula = " + ".join(f"{typed(c)}z^{k}" for k, c in enumerate(reversed(coefficients)))
     # This radius makes every guess a multiple of 1/4, which both kinds of number hold exactly.
     command = [os.environ["PROGRAM"], formula, "-s", str(SIDE), "-c", "0", "-r", f"{SIDE}/8"]
-    command += [f"--method={kind}:{damping}" for kind, damping in METHODS]
-    report = subprocess.run(command, check=True, capture_output=True, encoding="utf-8").stdout
-    listed = re.findall(r"root \d+ = ([^(\n]+)", report)
-    roots = [complex(text.replace(" ", "").replace("i", "j")) for text in listed]
+    command += [f"--steps={limit}"] + [f"--method={kind}:{typed(damping)}" for kind, damping in methods]
+    with tempfile.TemporaryDirectory(dir=".") as folder:
+        report = subprocess.run(command, cwd=folder, check=True, capture_output=True, encoding="utf-8").stdout
+        picture = xml.parse(f"{folder}/roots.svg")
+    roots = [read_number(text) for text in re.findall(r"root \d+ = ([^(\n]+)", report)]
     tables = report.split("\n\n")[2:]
-    maps = xml.parse("roots.svg").findall(f".//{SVG}svg")
-    assert len(maps) == len(tables) == len(METHODS)
+    maps = picture.findall(f".//{SVG}svg")
+    scales = re.findall(r"(\d+) or fewer steps\s+(\d+) or more", "".join(picture.getroot().itertext()))
+    assert len(maps) == len(tables) == len(scales) == len(methods)
 
-    owners = {}
-    for (kind, damping), drawn_map, table in zip(METHODS, maps, tables):
-        where = f"{formula} by {kind}:{damping}"
-        seen = Counter()
-        for (x, y), color in read_pixels(drawn_map).items():
-            start = (Decimal(x - SIDE // 2) / 4, Decimal(SIDE // 2 - y) / 4)
-            end = limit(coefficients, kind, damping, start)
-            if is_gray(color):
-                seen["gray"] += 1
-                # A guess that converges may only be gray if its last digits decide its path.
-                nudged = (start[0] + NUDGE, start[1] + NUDGE)
-                assert end is None or limit(coefficients, kind, damping, nudged)[1] != end[1], (
-                    f"{where}: {start} converges, but is gray")
-                continue
-            assert end is not None, f"{where}: {start} never converges, but is {color}"
-            [root] = [k for k, at in enumerate(roots) if abs(at - end[0]) < 1e-5]
-            assert owners.setdefault(color, root) == root, f"{where}: two roots are {color}"
-            seen[root] += 1
+    colors, meanings, kinds = {}, {}, Counter()
+    for (kind, damping), drawn_map, table, scale in zip(methods, maps, tables, scales):
+        truth = Map(coefficients, roots, kind, damping, limit)
+        seen, laps = Counter(), []
+        try:
+            for (x, y), color in read_pixels(drawn_map).items():
+                start = (Decimal(x - SIDE // 2) / 4, Decimal(SIDE // 2 - y) / 4)
+                where = f"{complex(*start)} is {color}"
+                if look := gray_look(color):
+                    orbit = check_gray(truth, start, look)
+                    seen[look] += 1
+                    if look == "cycles":
+                        laps.append(orbit.path[-orbit.period :])
+                    continue
+                arrival = truth.arrival(truth.orbit(start))
+                assert arrival, "it never converges"
+                root, steps = arrival
+                assert steps <= limit, "it takes too many steps"
+                seen[root] += 1
 
-        counts = [int(n) for n in re.findall(r"^  \w.*? (\d+) +\S+%$", table, re.MULTILINE)]
-        *by_root, cycles, undecided, total = counts
-        assert by_root == [seen[k] for k in range(len(roots))], where
-        assert cycles + undecided == seen["gray"], where
-        assert total == SIDE * SIDE, where
+                # A color stands for one root and one shade of the scale, in every map.
+                meaning = (root, shade(steps, *map(int, scale)))
+                assert meanings.setdefault(color, meaning) == meaning, "that color has another meaning"
+                assert colors.setdefault(meaning, color) == color, "that meaning has another color"
+
+            where = table
+            check_table(table, len(roots), seen, laps)
+        except AssertionError as error:
+            raise AssertionError(f"{formula} by {kind}:{damping}: {where}, but {error}") from error
+        kinds += seen
+    return kinds
 
 
-for polynomial in POLYNOMIALS:
-    check(polynomial)
+if __name__ == "__main__":
+    with Pool(4) as pool:
+        met = sum(pool.starmap(check, CASES, chunksize=1), Counter())
+    assert all(met[kind] >= 100 for kind in [0, "cycles", "ran away", "out of steps", "lost to rounding"]), met
