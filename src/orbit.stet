@@ -1,5 +1,6 @@
 // Follows one starting guess until it's clear how it ends.
 import ./complex { Complex }
+import ./course { Course }
 import ./cycle { Cycle }
 import ./method { Method }
 import ./roots { Roots }
@@ -31,6 +32,8 @@ pub type Solver {
   claim @targets.size == @roots.distinct.size
   claim every k in 0..@targets.size {
     identical(@targets[k].safe_radius, @method.safe_radius(@roots, k))
+      and identical(@targets[k].gap, @roots.gap(k))
+      and identical(@targets[k].tolerance, tolerance(@roots, k))
   }
 
 // A guess is lost when rounding may have moved it by this share of the distances around it.
@@ -43,6 +46,9 @@ const runaway_factor = 1000.0
 const overflow_size = 1e140
 
 pub fn Solver.new(roots: Roots, method: Method, max_steps: StepLimit) -> Solver {
+  claim identical(result.roots, roots) and identical(result.method, method)
+  claim result.max_steps == max_steps
+
   targets = List.filled_by(roots.distinct.size, k => {
     Target {
       gap: roots.gap(k),
@@ -68,6 +74,10 @@ pub spec fn Solver.takes(self, start: Complex, path: [Complex]) -> Bool {
   }
 }
 
+pub spec fn Solver.course(self, start: Complex) -> Course {
+  Course { roots: @roots, method: @method, start }
+}
+
 pub fn Solver.follow(self, start: Complex) -> Orbit {
   claim @takes(start, result.path)
 
@@ -84,20 +94,57 @@ pub fn Solver.follow(self, start: Complex) -> Orbit {
     not (@next(result.path[result.path.size - 1]).abs() < 1e140)
   }
 
+  // It ends by the first rule that applies. If none does, it takes every step that it's allowed,
+  // and has then run away just if it's far out and being pushed.
+  claim match @course(start).ending(0, @max_steps) {
+    some(ending) => identical(result.ending, ending)
+    none => result.path.size - 1 == @max_steps
+      and result.ending is :undecided(doubt)
+      and doubt
+        == if @pushes_out and @is_far_out(start, result.path[@max_steps]) {
+          :ran_away
+        } else {
+          :out_of_steps
+        }
+  }
+
+  // It never takes too many steps, and is only out of steps if it took them all.
+  claim result.path.size - 1 <= @max_steps
+  claim if result.ending is :undecided(:out_of_steps) { result.path.size - 1 == @max_steps }
+
+  // The steps to a root are counted up to the first guess that has arrived.
+  claim if result.ending is :root(_) {
+    every n in 0..result.path.size { @course(start).has_arrived(n) == (n == result.path.size - 1) }
+  }
+
   var path: List<Complex> = [start], landmark = 0
 
   // This estimates how far rounding has taken the guess from its true path. On the border between
   // two basins the true path never converges, and only rounding would tip it into one of them.
   var drift = 0.0
+  spec plan = @course(start)
   loop {
+    invariant 1 <= path.size <= @max_steps + 1
+    invariant identical(path[..], plan.path(path.size - 1))
+    invariant identical(path[path.size - 1], plan.guess(path.size - 1))
+    invariant identical(drift, plan.error(path.size - 1))
+    invariant every k in 0..path.size - 1 { not plan.has_arrived(k) }
+    invariant landmark == course.landmark(path.size - 1)
+    invariant identical(plan.ending(0, @max_steps), plan.ending(path.size - 1, @max_steps))
+
     z = path[path.size - 1]
     nearest = @roots.nearest(z)
     distance = z.distance(@roots.distinct[nearest].at)
+    spec n = path.size - 1
+    prove nearest == plan.nearest(n) and identical(distance, plan.distance(n))
+    prove @has_arrived(nearest, distance, drift) == plan.has_arrived(n)
     if @has_arrived(nearest, distance, drift) { return Orbit { path, ending: :root(nearest) } }
 
     // A guess that's exactly on a root here is on one that repels, so its drift decides the rest.
     is_reliable = distance > 0.0 and drift <= lost_share * (distance + @targets[nearest].gap)
+    prove is_reliable == not plan.is_lost(n)
     if not is_reliable { return Orbit { path, ending: :undecided(:rounding) } }
+    prove plan.ending_at(n) is none
     if path.size > @max_steps {
       // A guess that's far out is only leaving if the method keeps pushing it.
       doubt: Doubt = if @pushes_out and @is_far_out(start, z) { :ran_away } else { :out_of_steps }
@@ -105,18 +152,24 @@ pub fn Solver.follow(self, start: Complex) -> Orbit {
     }
 
     step = @method.step(@roots, z)
+    prove identical(step, plan.step(n))
     next = z - step.size
+    prove identical(next, plan.guess(n + 1))
     if not (next.abs() < overflow_size) { return Orbit { path, ending: :undecided(:ran_away) } }
 
     noise = noise_share * (z.abs() + distance)
     drift = step.stretch * (drift + noise) + noise + noise_share * F64(@roots.degree) * step.blur
     path.push(next)
+    prove identical(drift, plan.error(n + 1))
+    prove identical(path[..], plan.path(n + 1))
 
     if step.size == complex.zero and step.blur == 0.0 {
       return Orbit { path, ending: :cycle(cycle.of([z])) }
     }
 
-    if cycle.detect(path, landmark, guess => @next(guess)) is some(trap) {
+    if find_cycle(@roots, @method, path, landmark) is some(trap) {
+      prove identical(plan.trap(n + 1), some(trap))
+
       // A guess that lands on a root may be left circling it at the distance of a rounding error.
       if trap.width <= drift { return Orbit { path, ending: :undecided(:rounding) } }
 
@@ -124,8 +177,13 @@ pub fn Solver.follow(self, start: Complex) -> Orbit {
       return Orbit { path, ending: :cycle(trap) }
     }
 
+    prove plan.ending_by_step(n) is none
     landmark = cycle.next_landmark(landmark, path.size - 1)
   }
+}
+
+pub fn find_cycle(roots: Roots, method: Method, path: [Complex], landmark: Int) -> Cycle? {
+  cycle.detect(path, landmark, z => z - method.step(roots, z).size)
 }
 
 fn Solver.next(self, z: Complex) -> Complex { z - @method.step(@roots, z).size }

@@ -1,0 +1,94 @@
+// The rules for how a guess ends, as README.md and NOTES.md give them. None of this is run.
+// `Solver.follow` is proved to keep them, so they use numbers of their own and not its constants.
+import ./complex { Complex }
+import ./cycle { Cycle }
+import ./method { Method, Step }
+import ./orbit { Ending, StepLimit }
+import ./roots { Roots }
+
+// All that a method does from one start, with no step limit. Below, n counts the steps taken.
+pub spec data Course { roots: Roots, method: Method, start: Complex }
+
+pub spec fn Course.guess(self, n: Int) -> Complex {
+  if n <= 0 { @start } else { @guess(n - 1) - @method.step(@roots, @guess(n - 1)).size }
+}
+
+pub spec fn Course.path(self, n: Int) -> [Complex] {
+  claim result.size == max(n, 0) + 1
+
+  if n <= 0 { [@start] } else { @path(n - 1) + [@guess(n)] }
+}
+
+pub spec fn Course.step(self, n: Int) -> Step { @method.step(@roots, @guess(n)) }
+
+pub spec fn Course.nearest(self, n: Int) -> Int { @roots.nearest(@guess(n)) }
+
+// There's always a root, but a spec needs a value for every input.
+spec fn Course.nearest_point(self, n: Int) -> Complex {
+  @roots.distinct.get(@nearest(n))?.at else complex.zero
+}
+
+pub spec fn Course.distance(self, n: Int) -> F64 { @guess(n).distance(@nearest_point(n)) }
+
+// Estimates how far rounding has taken the guess from its true path.
+pub spec fn Course.error(self, n: Int) -> F64 {
+  if n <= 0 { return 0.0 }
+
+  share = 4.0 * F64.epsilon()
+  step = @step(n - 1)
+  noise = share * (@guess(n - 1).abs() + @distance(n - 1))
+  step.stretch * (@error(n - 1) + noise) + noise + share * F64(@roots.degree) * step.blur
+}
+
+// It's within 1e-8 of a root, and so close that it can't leave, even allowing for its error.
+pub spec fn Course.has_arrived(self, n: Int) -> Bool {
+  root = @nearest(n)
+  size = @nearest_point(n).abs()
+  radius = @method.safe_radius(@roots, root)
+  @distance(n) <= max(1e-8 * min(max(size, 1.0), @roots.gap(root)), 1e-12 * size)
+    and @distance(n) <= radius
+    and @error(n) <= radius - @distance(n)
+}
+
+// It's right on a root, or its error has passed 1% of the distances around it.
+pub spec fn Course.is_lost(self, n: Int) -> Bool {
+  not (@distance(n) > 0.0 and @error(n) <= 0.01 * (@distance(n) + @roots.gap(@nearest(n))))
+}
+
+pub spec fn landmark(n: Int) -> Int {
+  claim 0 <= result <= max(n, 0)
+
+  if n <= 0 { return 0 }
+  if n - landmark(n - 1) > landmark(n - 1) / 4 + 4 { n } else { landmark(n - 1) }
+}
+
+// The cycle that's noticed at this guess, by comparing it with the last landmark before it.
+pub spec fn Course.trap(self, n: Int) -> Cycle? {
+  orbit.find_cycle(@roots, @method, @path(n), landmark(n - 1))
+}
+
+// How the guess ends without another step, if it does.
+pub spec fn Course.ending_at(self, n: Int) -> Ending? {
+  if @has_arrived(n) { return :root(@nearest(n)) }
+  if @is_lost(n) { return :undecided(:rounding) }
+  none
+}
+
+// How its next step ends it, if that does.
+pub spec fn Course.ending_by_step(self, n: Int) -> Ending? {
+  if not (@guess(n + 1).abs() < 1e140) { return :undecided(:ran_away) }
+  if @step(n).size == complex.zero and @step(n).blur == 0.0 { return :cycle(cycle.of([@guess(n)])) }
+
+  trap = try @trap(n + 1)
+  if trap.width <= @error(n + 1) { :undecided(:rounding) } else { :cycle(trap) }
+}
+
+// How a guess that has lasted n steps ends within the limit. It's none if the limit stops it.
+pub spec fn Course.ending(self, n: Int, limit: StepLimit) -> Ending? {
+  decreases limit - n
+
+  if @ending_at(n) is some(ending) { return ending }
+  if n >= limit { return none }
+  if @ending_by_step(n) is some(ending) { return ending }
+  @ending(n + 1, limit)
+}
