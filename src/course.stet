@@ -92,3 +92,15 @@ pub spec fn Course.ending(self, n: Int, limit: StepLimit) -> Ending? {
   if @ending_by_step(n) is some(ending) { return ending }
   @ending(n + 1, limit)
 }
+
+// An ending that a lower limit allows is found under a higher one too.
+pub proof fn ending_stays(course: Course, n: Int, few: StepLimit, many: StepLimit) {
+  require few <= many
+  decreases few - n
+
+  claim if course.ending(n, few) is not none {
+    identical(course.ending(n, many), course.ending(n, few))
+  }
+
+  if n < few { ending_stays(course, n + 1, few, many) }
+}

@@ -182,6 +182,29 @@ pub fn Solver.follow(self, start: Complex) -> Orbit {
   }
 }
 
+// Compares two runs from one start, which differ only in their step limits.
+pub proof fn more_steps(hasty: Solver, patient: Solver, start: Complex) {
+  require identical(hasty.roots, patient.roots), identical(hasty.method, patient.method)
+  require hasty.max_steps <= patient.max_steps
+
+  // A higher limit only changes the ending of a guess that the lower one stopped.
+  claim if hasty.follow(start) returns short and patient.follow(start) returns long {
+    identical(short.ending, long.ending)
+      or (short.path.size - 1 == hasty.max_steps
+        and short.ending is :undecided(:out_of_steps | :ran_away))
+  }
+
+  // A guess that reaches a root or a cycle when given more steps is never called a runaway when
+  // given fewer, unless its method pushes distant guesses out.
+  claim if hasty.follow(start) returns short and patient.follow(start) returns long {
+    if long.ending is :root(_) | :cycle(_) and hasty.method.growth(hasty.roots.degree) <= 0 {
+      short.ending is not :undecided(:ran_away)
+    }
+  }
+
+  course.ending_stays(hasty.course(start), 0, hasty.max_steps, patient.max_steps)
+}
+
 pub fn find_cycle(roots: Roots, method: Method, path: [Complex], landmark: Int) -> Cycle? {
   cycle.detect(path, landmark, z => z - method.step(roots, z).size)
 }
