@@ -15,6 +15,7 @@ pub spec fn Course.guess(self, n: Int) -> Complex {
 
 pub spec fn Course.path(self, n: Int) -> [Complex] {
   claim result.size == max(n, 0) + 1
+  claim every k in 0..=n { identical(result[k], @guess(k)) }
 
   if n <= 0 { [@start] } else { @path(n - 1) + [@guess(n)] }
 }
@@ -65,6 +66,13 @@ pub spec fn landmark(n: Int) -> Int {
 // The cycle that's noticed at this guess, by comparing it with the last landmark before it.
 pub spec fn Course.trap(self, n: Int) -> Cycle? {
   orbit.find_cycle(@roots, @method, @path(n), landmark(n - 1))
+}
+
+// It's back where it was `period` steps ago, to within 1e-5 of its last step. For a period of 1,
+// that step has to be 0.
+pub spec fn Course.has_come_back(self, n: Int, period: Int) -> Bool {
+  if period == 1 { return @step(n - 1).size == complex.zero }
+  @guess(n).distance(@guess(n - period)) <= 1e-5 * @guess(n).distance(@guess(n - 1))
 }
 
 // How the guess ends without another step, if it does.

@@ -25,6 +25,15 @@ pub fn next_landmark(landmark: Int, steps: Int) -> Int {
 pub fn detect(path: [Complex], landmark: Int, next: fn(Complex) -> Complex) -> Cycle? {
   require 0 <= landmark < path.size - 1
 
+  // The guess is back where it was at the landmark, and where it was one period ago.
+  claim if result is some(cycle) {
+    last = path.size - 1
+    2 <= cycle.period <= last - landmark
+      and not (path[last].distance(path[landmark]) > 1e-9 * path[last].distance(path[last - 1]))
+      and path[last].distance(path[last - cycle.period])
+        <= 1e-5 * path[last].distance(path[last - 1])
+  }
+
   z = path[path.size - 1]
   stride = z.distance(path[path.size - 2])
   gap = z.distance(path[landmark])
@@ -33,7 +42,11 @@ pub fn detect(path: [Complex], landmark: Int, next: fn(Complex) -> Complex) -> C
   // These are the lap since the landmark, and the one after it.
   lap = path.size - 1 - landmark
   var laps = copy path[landmark..]
-  for _ in 0..lap { laps.push(next(laps[laps.size - 1])) }
+  for k in 0..lap {
+    invariant laps.size == lap + 1 + k and identical(laps[..=lap], path[landmark..])
+
+    laps.push(next(laps[lap + k]))
+  }
 
   // If the gap grows, the guess is only passing a cycle that repels it.
   if not (z.distance(laps[2 * lap]) <= max(gap, noise_share * (z.abs() + stride))) { return none }
@@ -55,6 +68,8 @@ fn repeats(guesses: [Complex], period: Int) -> Bool {
 }
 
 pub fn of(points: [Complex]) -> Cycle {
+  claim result.period == points.size
+
   // The odd slant avoids ties between points that mirror each other.
   first = points.find_min_by(z => z.re + 0.318_309 * z.im) else panic("a cycle has a point")
   anchor = points[first]
@@ -72,6 +87,7 @@ pub fn Cycle.is_same(self, other: Cycle) -> Bool {
 // Returns how much of the path it takes to reach this cycle and go around it once.
 pub fn Cycle.first_lap_end(self, path: [Complex]) -> Int {
   claim min(1, path.size) <= result <= path.size
+  claim if path.size > @period { result > @period }
   require @period >= 1
 
   for k in @period..path.size {

@@ -117,6 +117,12 @@ pub fn Solver.follow(self, start: Complex) -> Orbit {
     every n in 0..result.path.size { @course(start).has_arrived(n) == (n == result.path.size - 1) }
   }
 
+  // It's only in a cycle if it has come back within the limit, and its path has a whole lap.
+  claim if result.ending is :cycle(trap) {
+    1 <= trap.period < result.path.size
+      and any n in trap.period..=@max_steps { @course(start).has_come_back(n, trap.period) }
+  }
+
   var path: List<Complex> = [start], landmark = 0
 
   // This estimates how far rounding has taken the guess from its true path. On the border between
@@ -164,11 +170,13 @@ pub fn Solver.follow(self, start: Complex) -> Orbit {
     prove identical(path[..], plan.path(n + 1))
 
     if step.size == complex.zero and step.blur == 0.0 {
+      prove plan.has_come_back(n + 1, 1)
       return Orbit { path, ending: :cycle(cycle.of([z])) }
     }
 
     if find_cycle(@roots, @method, path, landmark) is some(trap) {
       prove identical(plan.trap(n + 1), some(trap))
+      prove plan.has_come_back(n + 1, trap.period)
 
       // A guess that lands on a root may be left circling it at the distance of a rounding error.
       if trap.width <= drift { return Orbit { path, ending: :undecided(:rounding) } }
