@@ -38,5 +38,17 @@ test "all the pixels of one trap are counted together" {
 test "countless different cycles are all counted, but not all listed" {
   basins = newton("z^2 - 1", 20, damping: "2")
   expect basins.counts == Counts { by_root: [0, 0], cycles: 400, undecided: 0 }
-  expect basins.traps().size == max_traps
+  expect basins.traps().size == 100
+}
+
+test "a guess has strayed if another root was nearer than the one that it reaches" {
+  basins = newton("z^3 - 2z + 2", 40)
+  var strays = 0
+  for k, pixel in basins.pixels {
+    :root(root) = pixel.ending else continue
+    distances = basins.solver.roots.distinct.map(zero => zero.at.distance(basins.view.guess(k)))
+    if distances.any(distance => distance < distances[root]) { strays += 1 }
+  }
+
+  expect strays > 100 and basins.count_strays() == strays
 }

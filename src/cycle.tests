@@ -24,3 +24,8 @@ test "a guess has to return to within 1e-9 of a step, and no farther on the next
   expect noticed([0.0, 1.0, 2e-9], [1.0 + 1e-10, 2.1e-9]) is none
   expect noticed([0.0, 1.0, 9e-10], [1.0 + 1e-10, 2e-9]) is none
 }
+
+test "cycles of different periods aren't the same, even if they share a point" {
+  points = [complex.zero, complex.one, Complex(2.0, 0.0)]
+  expect not of(points[..2]).is_same(of(points))
+}

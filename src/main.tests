@@ -48,6 +48,36 @@ test "a repeated root is listed once, and close roots get enough digits" with sc
   })
 }
 
+test "the four largest cycles are listed, and ties go to the first from the top left"
+    with scenarios {
+  with_tool(() => {
+    // Each step takes z to 1/z, and the guesses are whole, so only i and -i share a cycle.
+    expect run_command("z^2-1 -m newton:2 -s 5 -c 0 -r 2.5").stdout.contains("""
+        cycles                               22   88.0%
+          period 2: -i → i                    2    8.0%
+          period 2: -2 + 2i → -0.25 - 0.25i   1    4.0%
+          period 2: -1 + 2i → -0.2 - 0.4i     1    4.0%
+          period 2: -0.5i → 2i                1    4.0%
+          other cycles                       17   68.0%
+      """)
+  })
+}
+
+test "the report gives the share of strays, and never rounds a share down to nothing"
+    with scenarios {
+  with_tool(() => {
+    expect last_lines("z^3-z -m newton -c 0.5 -r 1", 1)
+      == "  100.0% of guesses reach a root that isn't their nearest."
+    expect doubts("z^2-1 -m newton -s 51") == ["ran away 1 <0.1%", "lost to rounding 50 1.9%"]
+  })
+}
+
+test "the view widens for a trace that would be out of sight" with scenarios {
+  with_tool(() => {
+    expect run_command("z^2-1 -s 1 -t 20i").stdout.contains("center 0, radius 23,")
+  })
+}
+
 test "a polynomial or a point may begin with a minus" with scenarios {
   with_tool(() => {
     expect run_command("-z^2+1 -s 2 -c -i -r 1/4").stdout.contains("center -i, radius 0.25")

@@ -114,6 +114,9 @@ test "a cycle is the same one wherever it's entered" {
 
 test "a cycle's path stops after one lap" {
   expect solver("z^3 - 2z + 2").follow(complex.zero).steps() == 2
+
+  // From 0.1 it takes 11 steps to come within 1e-5 of the cycle, and a lap takes two more.
+  expect solver("z^3 - 2z + 2").follow(Complex(0.1, 0.0)).steps() == 13
 }
 
 test "two cycles of one period are told apart" {

@@ -171,3 +171,35 @@ test "each map numbers the roots where they are, and draws its own method's trac
     }
   }
 }
+
+test "each map has the report's rows and verdicts below it, and its traps are dashed" {
+  study = each_study()
+  for k, section in sections(study)[1..] {
+    map = study.maps[k]
+    texts = section.lines()
+      .filter(line => line.starts_with("<text") and line.ends_with("</text>"))
+      .map(line => words(line))
+    said = texts.join(" ").replace("&#39;", "'")
+    rows = report.rows(map).map(row => "{row.label} {row.pixels} {report.share(row.pixels, map)}")
+    verdicts =
+      study.request.starts.map(start => report.verdict(map.solver, map.solver.follow(start)))
+    expect said.ends_with("{rows.join(" ")} {report.strays(map)} A: {verdicts[0]} B: {verdicts[1]}")
+
+    if study.request.title == "z^3 - 2z + 2" and k == 1 {
+      expect between(section, "stroke-dasharray='3 4'/>\n<path d='", "'")
+        == "M{place(complex.zero)}h0M{place(complex.one)}h0"
+    }
+  }
+}
+
+test "the maps are side by side, and within the picture" {
+  drawn = draw(each_study())
+  corners = drawn.split_text(")'>\n<text x='0' y='21' font-size='18'").list()[..3].map(before => {
+    (_, some(corner)) = before.cut_last('(') else panic("a map has a corner")
+    corner.words().map(number => whole(number))
+  })
+
+  expect corners.map(corner => corner[0]) == [0, 520, 1040]
+  expect corners.all(corner => corner[1] == corners[0][1])
+  expect whole(between(drawn, "width='", "'")) == 1040 + 480 + 2 * margin
+}

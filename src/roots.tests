@@ -35,6 +35,16 @@ test "flat points are found with their multiplicities" {
   expect find(parse("(z - 1)^3 (z + 3)")).flat_points == [Complex(-2.0, 0.0)]
 }
 
+test "a polynomial is real if a multiple of it is" {
+  expect find(parse(each("z^2 + 1", "(2 + i)(z^2 + 1)"))).is_real
+  expect not find(parse("z^2 + i")).is_real
+}
+
+test "roots have to differ by over 1e-10 of their size" {
+  expect find(parse("(z - 5)(z - 5 - 6e-10)")).distinct.size == 2
+  expect find(parse("(z - 5)(z - 5 - 4e-10)")) fails Refusal.too_close
+}
+
 test "what floats can't show is refused" {
   expect find(parse("0")) fails Refusal.constant
   expect find(parse("z - z + 3")) fails Refusal.constant
