@@ -20,8 +20,8 @@ None.
   distance grows with a root larger than 1, and shrinks when another root is nearer than that size.
 - A root that doesn't attract a method, as with `newton:2.5`, is marked so. It only gets a guess that
   starts on it, to the last digit of a float.
-- A guess is lost to rounding when its estimated error passes 1% of the distances around it. Some of
-  these would converge in exact arithmetic. So is one in a cycle that's no wider than that error.
+- A guess is lost to rounding when its estimated error passes 1% of the distances around it, or is
+  as large as the cycle that it seems to be in. Some of these would converge in exact arithmetic.
 - A step that divides by zero is a runaway, even if it was rounding that put the guess on that spot.
 - Runaways are counted as a part of "undecided".
 - At the step limit, a guess is far out if it's 1,000 times farther out than the roots and its start.

@@ -35,24 +35,55 @@ farther out. With damping factor a (1 if undamped) and degree n, counting repeat
 |1 - a/n| > 1 for Newton, and |1 - 2a/(n + 1)| > 1 for Halley.
 
 ## What's proved
+The proofs are about the program's floating-point steps, in runs that finish. They begin once the
+formula is read and its roots are found, and stop at the pixels' colors and the rows of counts.
+
+**Maps and counts**
+- Map k is of the k-th method asked for, with the step limit and the size asked for. All the maps use
+  one list of roots, in one order.
+- Each pixel ends as the path from its middle does, and after as many steps.
 - The counts for roots, cycles and undecided pixels are those of the map's pixels, and they add up
-  to its size. So do the main rows of the table of counts.
-- A pixel is gray, black or white unless it reached a root, and then it never is.
+  to its size. So do the main rows of the table of counts, and each root's row has its own count.
+
+**Colors**
+- A pixel that reached a root has one of that root's 24 shades, whatever the method. No two roots
+  share a color. Every other pixel has the gray that the table above gives it.
+- A pixel's shade is the one that the map's scale gives for its steps, and a higher shade is darker.
+  That the scale gives more steps a higher shade is only tested.
+
+**How a guess ends**
+- A path begins at its guess, follows the program's steps, and never takes more than `--steps`.
+- A guess ends by the first rule in src/course.stet that applies: it has reached a root, is lost to
+  rounding, runs away or is in a cycle. It's only out of steps if none did, and it took them all.
+  Those rules share the program's step, nearest root, safe radius and search for a cycle.
 - A guess is only said to reach a root if its path ends within the safe radius worked out for that
-  root. That every guess within this radius converges is argued in src/method.stet, and only tested.
-- A path begins at its guess and follows the program's steps, and each pixel ends as the path from
-  its middle does.
-- Unless its method was found to push distant guesses out, a guess is only called a runaway if its
-  next step divides by zero or passes 1e140. Finding which methods do that is only tested.
-- All the maps use one list of roots, in one order.
+  root, and its steps are counted up to the first guess that has arrived. The radius is 0 unless the
+  root attracts, as it does just if |1 - a/n| or |1 - 2a/(n + 1)| is below 1 for its multiplicity n.
+- A guess is only said to be in a cycle if it stood still, or came back to where it was one period
+  earlier, to within 1e-5 of a step. Its trace has at least one lap.
+- A method is found to push distant guesses out just when the formula above says so. Otherwise a
+  guess is only called a runaway if its next step divides by zero or passes 1e140.
+- A higher step limit only changes the ending of a guess that the lower one stopped. So unless its
+  method pushes distant guesses out, a guess that settles with more steps is never a runaway with
+  fewer.
+
+## What's checked on every run
+- That the roots found are apart. If they aren't, the polynomial is refused.
 
 ## What's only tested
-- Finding the roots and their multiplicities. That the roots found are apart is checked on every run.
-- That the steps are the textbook's, and that rounding doesn't give a root's color to a guess that
-  never converges. test/reference.py compares saved pictures with a 55-digit calculation.
-- Noticing cycles and runaways, and that fewer steps never make a runaway of a guess that settles,
-  under a method that draws distant guesses back.
-- That a root's hue is the same in every map, and that no two roots share a color.
-- Reading the formula, and writing the SVG and the report.
+- Reading the formula and the options, and finding the roots and their multiplicities, which is
+  what gives a repeated root one color.
+- That the steps are the textbook's, and that every guess within a safe radius converges, which
+  src/method.stet argues.
+- That the estimate of rounding errors is large enough to keep a root's color from a guess that
+  never converges.
+- That the search for a cycle finds one, and its shortest period. Telling cycles apart, and whether
+  a guess is far out.
+- That a root's shades look like one hue.
+- Writing the report and the SVG. src/picture.tests reads the picture back, and checks its pixels,
+  swatches, scales, tables and marks against each other and against the maps.
+
+test/reference.py compares saved pictures with the textbook methods, run with 55 digits or more, for
+real and complex coefficients and damping. It checks each pixel's root and shade, or its kind of gray.
 
 NOTES.md has the finer rules and the limits.
