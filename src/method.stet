@@ -44,10 +44,12 @@ pub fn Method.step(self, roots: Roots, z: Complex) -> Step {
   for k, root in roots.distinct {
     inverse = (z - root.at).reciprocal()
     slope = slope * inverse
-    term = inverse * F64(root.multiplicity - 1)
-    curve += term
-    curve_bulk += term.abs_squared()
-    curve_fall += inverse * inverse * F64(root.multiplicity - 1)
+    if root.multiplicity > 1 {
+      term = inverse * F64(root.multiplicity - 1)
+      curve += term
+      curve_bulk += term.abs_squared()
+      curve_fall += inverse * inverse * F64(root.multiplicity - 1)
+    }
 
     // Taking the roots and the flat points in turn keeps the product from overflowing.
     flat = roots.flat_points.get(k) else continue
