@@ -44,7 +44,7 @@ SPEC.md gives none. Input beyond these is refused with a message.
 - The degree is at most 64, so that each root has colors of its own. The first eight roots' hues are
   far apart, but later ones fill the gaps, and some are hard to tell apart by eye.
 - A coefficient has at most 300 digits over the common denominator, an exponent is at most 300, and
-  brackets nest some 200 deep. The longest polynomial takes about 90 seconds to solve.
+  brackets nest some 200 deep. The longest polynomial takes about two minutes to solve.
 - Floats have to hold the result: different roots differ by over 1e-10 of their size, and the roots
   of the polynomial and of its derivative are 0, or from about 1e-90 to 1e90 in size.
 - Each part of any other number is 0, or from 1e-100 to 1e100 in size, and pixels are at least 1e-15
