@@ -255,3 +255,12 @@ test "a step that's mostly rounding doesn't choose a root" {
   expect solver(each("z^20 + 1e-20 z - 1", "z^20 - 1e-20 z - 1"), :halley).ending("0")
     == :undecided(:rounding)
 }
+
+test "rounding in the flat points doesn't tip a guess off a border" {
+  // Each start is on a mirror of the roots that has none on it, amid three flat points.
+  (text, start) = each(
+    ("(z - i)^4 + 1e-9 (z - i) + 1", "i"),
+    ("((z - 1)/(2 + i))^4 + 1e-12 (z - 1)/(2 + i) + 1", "1"),
+  )
+  expect solver(text, :halley).ending(start) == :undecided(:rounding)
+}
