@@ -264,3 +264,21 @@ test "rounding in the flat points doesn't tip a guess off a border" {
   )
   expect solver(text, :halley).ending(start) == :undecided(:rounding)
 }
+
+type Power = Int where 2 <= it <= 6
+type Digits = Int where 0 <= it <= 15
+
+test "a step's true error is within its estimate" (power: Power, tilt: Digits, offset: Digits) {
+  // The flat points are in a cluster around the center, and the start is in it or beside it.
+  center = each("0", "i", "3 - 0.7i")
+  text = "((z - ({center}))^{power} + 1e-{tilt} (z - ({center})) + 1)^{each(1, 3)}"
+  start = "{center} + {each("0", "(2 + i)")} * 1e-{offset}"
+  damping = each("1", "2.5 + i")
+  tested = solver(text, each(Kind.all), damping, max_steps: 1)
+  orbit = tested.follow(parse_fraction(start).rounded())
+  if orbit.steps() == 0 { return }
+
+  truth =
+    textbook.exact_next(parse(text), tested.method.kind, parse(damping), parse(start)) else return
+  claim orbit.path[1].distance(truth) <= tested.course(orbit.path[0]).error(1)
+}

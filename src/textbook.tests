@@ -1,6 +1,6 @@
 // The methods as a textbook gives them, on the expanded polynomial, to check the program against.
 import ./complex { Complex }
-import ./method { Method }
+import ./method { Kind, Method }
 import ./polynomial { Polynomial }
 
 pub const polynomials: List<Text> = [
@@ -39,4 +39,30 @@ pub fn Textbook.next(self, method: Method, z: Complex) -> Complex {
     :newton => z - method.damping * (p / p1)
     :halley => z - method.damping * ((p * p1 * 2.0) / (p1 * p1 * 2.0 - p * p2))
   }
+}
+
+// Takes the step from `start` with no rounding but the last. It's none if it divides by zero.
+pub fn exact_next(p: Polynomial, kind: Kind, damping: Polynomial, start: Polynomial) -> Complex? {
+  value = exact_value(p, start)
+  slope = exact_value(p.derivative(), start)
+  curve = exact_value(p.derivative().derivative(), start)
+  twice_slope = slope.plus(slope)
+  (dividend, divisor) = match kind {
+    :newton => (value, slope)
+    :halley => (value.times(twice_slope), slope.times(twice_slope).minus(value.times(curve)))
+  }
+
+  if divisor.is_zero() { return none }
+
+  next = start.minus(damping.times(dividend).times(divisor.leading_reciprocal()))
+  coefficients(next).first() else complex.zero
+}
+
+fn exact_value(p: Polynomial, z: Polynomial) -> Polynomial {
+  var sum = polynomial.of([])
+  for numerator in reverse p.numerators {
+    sum = sum.times(z).plus(polynomial.constant(numerator, p.denominator))
+  }
+
+  sum
 }
