@@ -40,14 +40,16 @@ pub fn Method.step(self, roots: Roots, z: Complex) -> Step {
   var slope = Complex(F64(roots.degree), 0.0)  // p'/p
   var curve = complex.zero                     // p''/p'
   var curve_fall = complex.zero                // -(p''/p')'
-  var curve_bulk = 0.0                         // the sum of the squared sizes of curve's terms
+
+  // These add up the squared sizes of curve's terms, for repeated roots and for flat points.
+  var repeat_bulk = 0.0, flat_bulk = 0.0
   for k, root in roots.distinct {
     inverse = (z - root.at).reciprocal()
     slope = slope * inverse
     if root.multiplicity > 1 {
       term = inverse * F64(root.multiplicity - 1)
       curve += term
-      curve_bulk += term.abs_squared()
+      repeat_bulk += term.abs_squared()
       curve_fall += inverse * inverse * F64(root.multiplicity - 1)
     }
 
@@ -59,7 +61,7 @@ pub fn Method.step(self, roots: Roots, z: Complex) -> Step {
     flat_inverse = offset.reciprocal()
     slope = slope * offset
     curve += flat_inverse
-    curve_bulk += flat_inverse.abs_squared()
+    flat_bulk += flat_inverse.abs_squared()
     curve_fall += flat_inverse * flat_inverse
   }
 
@@ -68,8 +70,12 @@ pub fn Method.step(self, roots: Roots, z: Complex) -> Step {
   divisor_rise = slope * (curve - slope) + curve_fall * @kind.bend
 
   // If the terms of Halley's divisor nearly cancel, what's left of it is mostly rounding.
-  bulk = slope.abs_squared() + curve_bulk * @kind.bend * @kind.bend
+  bulk = slope.abs_squared() + (repeat_bulk + flat_bulk) * @kind.bend * @kind.bend
   cancellation = max(bulk * undamped.abs_squared(), 1.0)
+
+  // The flat points are rounded too, so z's offset from one that's close by has few true digits.
+  // `stretch` doesn't show this where their effects cancel, since their errors don't.
+  crowding = max(z.abs_squared() * flat_bulk / F64(roots.degree), 1.0)
   Step {
     // Rounding mustn't lift a real guess off the real line, to roots that it can never reach.
     size: if roots.is_real and @damping.im == 0.0 and z.im == 0.0 {
@@ -78,7 +84,7 @@ pub fn Method.step(self, roots: Roots, z: Complex) -> Step {
       size
     },
     stretch: (complex.one + divisor_rise * undamped * size).abs(),
-    blur: (size.abs_squared() * cancellation).sqrt(),
+    blur: (size.abs_squared() * cancellation * crowding).sqrt(),
   }
 }
 

@@ -2,7 +2,7 @@
 import ./complex { Complex }
 import ./course { Course }
 import ./cycle { Cycle }
-import ./method { Method }
+import ./method { Method, Step }
 import ./roots { Roots }
 
 pub type StepLimit = Int where 1 <= it <= 100_000
@@ -163,8 +163,7 @@ pub fn Solver.follow(self, start: Complex) -> Orbit {
     prove identical(next, plan.guess(n + 1))
     if not (next.abs() < overflow_size) { return Orbit { path, ending: :undecided(:ran_away) } }
 
-    noise = noise_share * (z.abs() + distance)
-    drift = step.stretch * (drift + noise) + noise + noise_share * F64(@roots.degree) * step.blur
+    drift = @drift_after(step, z, distance, drift)
     path.push(next)
     prove identical(drift, plan.error(n + 1))
     prove identical(path[..], plan.path(n + 1))
@@ -224,6 +223,12 @@ pub fn Solver.points(self, trap: Cycle) -> List<Complex> {
   var points: List<Complex> = [trap.anchor]
   for k in 1..trap.period { points.push(@next(points[k - 1])) }
   points
+}
+
+// Carries a guess's error over a step from z, which is `distance` from the nearest root.
+fn Solver.drift_after(self, step: Step, z: Complex, distance: F64, drift: F64) -> F64 {
+  noise = noise_share * (z.abs() + distance)
+  step.stretch * (drift + noise) + noise + noise_share * F64(@roots.degree) * step.blur
 }
 
 fn Solver.has_arrived(self, root: Int, distance: F64, drift: F64) -> Bool {

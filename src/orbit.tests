@@ -267,18 +267,35 @@ test "rounding in the flat points doesn't tip a guess off a border" {
 
 type Power = Int where 2 <= it <= 6
 type Digits = Int where 0 <= it <= 15
+type Pick = Int where 0 <= it < 3
 
-test "a step's true error is within its estimate" (power: Power, tilt: Digits, offset: Digits) {
+test "a step's true error is within its estimate" (
+  power: Power,
+  repeats: Pick,
+  place: Pick,
+  tilt: Digits,
+  offset: Digits?,
+  is_damped: Bool,
+) {
   // The flat points are in a cluster around the center, and the start is in it or beside it.
-  center = each("0", "i", "3 - 0.7i")
-  text = "((z - ({center}))^{power} + 1e-{tilt} (z - ({center})) + 1)^{each(1, 3)}"
-  start = "{center} + {each("0", "(2 + i)")} * 1e-{offset}"
-  damping = each("1", "2.5 + i")
-  tested = solver(text, each(Kind.all), damping, max_steps: 1)
+  center = ["0", "i", "3 - 0.7i"][place]
+  text = "((z - ({center}))^{power} + 1e-{tilt} (z - ({center})) + 1)^{repeats + 1}"
+  start = if offset is some(digits) { "{center} + 1e-{digits} (2 + i)" } else { "{center}" }
+  damping = if is_damped { "2.5 + i" } else { "1" }
+  tested = solver(text, each(Kind.all), damping)
   orbit = tested.follow(parse_fraction(start).rounded())
   if orbit.steps() == 0 { return }
 
   truth =
     textbook.exact_next(parse(text), tested.method.kind, parse(damping), parse(start)) else return
-  claim orbit.path[1].distance(truth) <= tested.course(orbit.path[0]).error(1)
+
+  // An estimate that's as long as the step says that none of it is known, so the guess is lost.
+  var error = orbit.path[1].distance(truth)
+  if orbit.ending is :undecided(:rounding) {
+    error = min(error, orbit.path[1].distance(orbit.path[0]))
+  }
+
+  z = orbit.path[0]
+  distance = z.distance(tested.roots.distinct[tested.roots.nearest(z)].at)
+  expect error <= tested.drift_after(tested.method.step(tested.roots, z), z, distance, 0.0)
 }
