@@ -99,3 +99,14 @@ test "the safe radius is the one that its argument gives" {
   // At the double root a step leaves 2/3 of the distance, so the slack is 1/6.
   expect method_of(:halley, "0.5").safe_radius(roots_of("z (z - 3)^2"), 1).is_near(3.0 / 7.0, 1e-15)
 }
+
+test "a step's blur counts each term of Halley's divisor, and the flat points' rounding" {
+  // At i, p'/p is -9i. The terms of p''/p' are 8/(i - 1), 8/(i + 1) and -i, so the divisor
+  // is -4.5i.
+  cancelled = method_of(:halley).step(roots_of("(z^2 - 1)^9"), Complex(0.0, 1.0))
+  expect cancelled.blur.is_near((81.0 + 65.0 / 4.0).sqrt() / (4.5 * 4.5), 1e-15)
+
+  // The flat points are 9 and 11, each of which is ten times as near to 10 as 0 is.
+  crowded = method_of(:newton).step(roots_of("(z - 10)^3 - 3(z - 10) + 3"), Complex(10.0, 0.0))
+  expect crowded.blur.is_near((200.0 / 3.0).sqrt(), 1e-12)
+}
