@@ -300,3 +300,12 @@ test "odd polynomials, factors and views give a picture or a refusal" (
     expect not drawn.contains("NaN") and not drawn.contains("inf")
   })
 }
+
+test "a pixel whose middle is on a border gets no root's color, wherever the center is"
+    with scenarios {
+  with_tool(() => {
+    // The left column is on the imaginary axis.
+    expect doubts("z^2-1e-8 -m newton -c 0.1 -r 0.15 -s 3")
+      == ["ran away 1 11.1%", "lost to rounding 2 22.2%"]
+  })
+}
