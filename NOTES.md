@@ -34,7 +34,8 @@ None.
   Halley's method stands still where the slope is zero, which is a cycle of period 1.
 - Each map lists and draws the four largest of the first 100 cycles that it meets, from the top
   left. The rest are counted as "other cycles".
-- A pixel's guess is at its middle, so only an odd `--size` puts guesses on a centered view's axes.
+- A pixel's guess is its exact middle, rounded to a float just as a traced start is. So only an odd
+  `--size` puts guesses on a centered view's axes.
 - The view frames the roots, and widens for a traced start that would be out of sight.
 - A damping factor may be complex, and its real part has to be above 0.
 - The picture replaces any file of its name. Bad input exits with 2, and a failed save with 1.

@@ -1,4 +1,3 @@
-import ./complex
 import ./formula { parse, parse_fraction }
 import ./method { Method }
 import ./roots
@@ -6,11 +5,8 @@ import ./view { Side }
 
 fn newton(text: Str, side: Side, damping: Str = "1") -> Basins {
   method = Method(:newton, parse_fraction(damping))
-  Basins(Solver(roots.find(parse(text)), method, 500), View {
-    center: complex.zero,
-    radius: 2.0,
-    side,
-  })
+  framed = View(parse_fraction("0"), parse_fraction("2"), side)
+  Basins(Solver(roots.find(parse(text)), method, 500), framed)
 }
 
 test "a quadratic's basins are half planes, and their border belongs to neither" {

@@ -52,9 +52,33 @@ pub fn divide_exactly(dividend: Integer, divisor: Integer) -> Integer {
 // An exact complex number. Its denominator is positive.
 pub data Fraction { numerator: Gaussian, denominator: Integer }
 
+// Every float is a whole number of 2^-float_bits, even before its last zeros are dropped.
+const float_bits = 1074 + 53
+
+pub fn Fraction.of(z: Complex) -> Fraction {
+  Fraction {
+    numerator: Gaussian { re: scaled_to_whole(z.re), im: scaled_to_whole(z.im) },
+    denominator: Integer.from_int(1).shl(float_bits),
+  }
+}
+
+fn scaled_to_whole(x: F64) -> Integer {
+  (fraction, exponent) = x.frexp()
+  digits = Integer.from_float(fraction.ldexp(53)) else panic("the number is finite")
+  digits.shl(exponent - 53 + float_bits)
+}
+
+pub fn Fraction.plus(self, other: Fraction) -> Fraction {
+  Fraction {
+    numerator: @numerator.scaled(other.denominator).plus(other.numerator.scaled(@denominator)),
+    denominator: @denominator.mul(other.denominator),
+  }
+}
+
 pub fn Fraction.rounded(self) -> Complex {
   @numerator.divide_to_complex(@denominator) else panic("a number that was read fits in a float")
 }
 
 expect of(1, 2).times(of(3, -1)) == of(5, 5)
+expect Fraction.of(Complex(-5e-324, 1e300)).rounded() == Complex(-5e-324, 1e300)
 expect of(3, 4).abs_squared() == Integer.from_int(25)

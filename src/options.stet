@@ -56,7 +56,7 @@ pub fn Options.request(self) -> Request {
   names = if @methods.is_empty() { default_methods } else { @methods }
   methods = names.map(text => read_method(text))
   starts = @starts.map(text => read_number("--trace", text.text()))
-  center = @center.map(text => read_number("--center", text.text()))
+  center = @center.map(text => read_fraction("--center", text.text()))
   radius = @radius.map(text => read_radius(text.text()))
 
   title = @polynomial.text()
@@ -85,13 +85,13 @@ fn read_method(text: Str) -> Method {
   Method(kind, damping)
 }
 
-fn read_radius(text: Str) -> F64 {
-  radius = read_number("--radius", text)
-  if radius.re <= 0.0 or radius.im != 0.0 {
+fn read_radius(text: Str) -> Fraction {
+  radius = read_fraction("--radius", text)
+  if radius.numerator.re.sign() <= 0 or not radius.numerator.im.is_zero() {
     fail Mistake { message: "--radius must be a real number above 0" }
   }
 
-  radius.re
+  radius
 }
 
 fn read_number(what: Str, text: Str) -> Complex { read_fraction(what, text).rounded() }

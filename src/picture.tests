@@ -14,7 +14,7 @@ fn each_study() -> Study {
   Study(Request {
     title,
     roots: roots.find(parse(title)),
-    view: View { center: complex.zero, radius: 1.3125, side },
+    view: View(parse_fraction("0"), parse_fraction("1.3125"), side),
     methods: [
       Method(:halley, parse_fraction("1")),
       Method(:newton, parse_fraction("1")),

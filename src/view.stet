@@ -1,11 +1,35 @@
 // The square of the complex plane that the maps show, and its pixels.
 import ./complex { Complex }
+import ./formula { parse_fraction }
+import ./gaussian { Fraction }
 
 // Pixels along each side of a map.
 pub type Side = Int where 1 <= it <= 2048
 
-// `radius` is the distance from the center to each edge.
-pub data View { center: Complex, radius: F64, side: Side }
+pub type View {
+  pub readonly center: Complex,
+  pub readonly radius: F64,  // the distance from the center to each edge
+  pub readonly side: Side,
+  diagonal: List<Complex>,  // the middles of the pixels from the bottom left to the top right
+}
+
+// Each middle is only rounded once. Otherwise one that's near 0 would keep the center's rounding
+// error, which can be most of it, and could be moved off a border. The radius has to be real.
+pub fn View.new(center: Fraction, radius: Fraction, side: Side) -> View {
+  claim result.side == side
+
+  diagonal = List.filled_by(side, k => {
+    half_pixels = 2 * k + 1 - side
+    offset = Fraction {
+      numerator: radius.numerator.times(gaussian.of(half_pixels, half_pixels)),
+      denominator: radius.denominator.mul_int(side),
+    }
+
+    center.plus(offset).rounded()
+  })
+
+  View { center: center.rounded(), radius: radius.rounded().re, side, diagonal }
+}
 
 // How much farther than the outermost root or start a view reaches when nobody chose its radius.
 const margin = 1.6
@@ -16,15 +40,19 @@ const start_margin = 1.15
 pub fn framing(
   roots: [Complex],
   starts: [Complex],
-  center: Complex?,
-  radius: F64?,
+  center: Fraction?,
+  radius: Fraction?,
   side: Side,
 ) -> View {
-  middle = center else Complex(midrange(roots.map(z => z.re)), midrange(roots.map(z => z.im)))
+  claim result.side == side
+
+  between = Complex(midrange(roots.map(z => z.re)), midrange(roots.map(z => z.im)))
+  exact_middle = center else Fraction.of(between)
+  middle = exact_middle.rounded()
   spread = reach(roots, middle)
   for_roots = if spread > 0.0 { margin * spread } else { margin * max(middle.abs(), 1.0) }
   fitted = to_two_digits(max(for_roots, start_margin * reach(starts, middle)))
-  View { center: middle, radius: radius else fitted, side }
+  View(exact_middle, radius else fitted, side)
 }
 
 fn reach(points: [Complex], middle: Complex) -> F64 {
@@ -36,17 +64,15 @@ fn midrange(values: [F64]) -> F64 {
   (low + high) / 2.0
 }
 
-fn to_two_digits(x: F64) -> F64 {
-  Complex(x, 0.0).format(2).to_float() else panic("a real number reads back")
+fn to_two_digits(x: F64) -> Fraction {
+  parse_fraction(Complex(x, 0.0).format(2)) catch _ { panic("a real number reads back") }
 }
 
 pub fn View.pixel_count(self) -> Int { @side * @side }
 
 // Returns the guess at the middle of a pixel. Pixels are numbered in rows, from the top left.
 pub fn View.guess(self, pixel: Int) -> Complex {
-  across = F64(2 * (pixel % @side) + 1 - @side)
-  up = F64(@side - 1 - 2 * (pixel / @side))
-  @center + Complex(across, up) * (@radius / F64(@side))
+  Complex(@diagonal[pixel % @side].re, @diagonal[@side - 1 - pixel / @side].im)
 }
 
 // Returns how far across and how far down the map a point is, each from 0 to 1 if it's in view.
@@ -56,7 +82,7 @@ pub fn View.locate(self, z: Complex) -> (F64, F64) {
 }
 
 test "pixels run in rows from the top left" {
-  view = View { center: Complex(10.0, 0.0), radius: 2.0, side: 2 }
+  view = View(parse_fraction("10"), parse_fraction("2"), 2)
   expect List.filled_by(4, k => view.guess(k).format(6)) == ["9 + i", "11 + i", "9 - i", "11 - i"]
   expect view.locate(view.guess(1)) == (0.75, 0.25)
 }
@@ -64,9 +90,9 @@ test "pixels run in rows from the top left" {
 test "a view frames its points, unless it's told otherwise" {
   points = [Complex(1.0, 0.0), Complex(5.0, 1.0)]
   expect framing(points, [], none, none, 9)
-    == View { center: Complex(3.0, 0.5), radius: 3.2, side: 9 }
-  expect framing(points, [], complex.zero, none, 9).radius == 8.0
-  expect framing(points, [], none, 0.123, 9).radius == 0.123
+    == View(parse_fraction("3 + 0.5i"), parse_fraction("3.2"), 9)
+  expect framing(points, [], parse_fraction("0"), none, 9).radius == 8.0
+  expect framing(points, [], none, parse_fraction("0.123"), 9).radius == 0.123
   expect framing([complex.zero], [], none, none, 9).radius == 1.6
 }
 
