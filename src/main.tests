@@ -309,3 +309,10 @@ test "a pixel whose middle is on a border gets no root's color, wherever the cen
       == ["ran away 1 11.1%", "lost to rounding 2 22.2%"]
   })
 }
+
+test "a root that repels doesn't get a pixel that's only a rounding error from it" with scenarios {
+  with_tool(() => {
+    arguments = each("z^2-2 -c 1.4142135623730951", "z^2-1+1e-17 -c 1")
+    expect doubts("{arguments} -m newton:3 -s 1") == ["lost to rounding 1 100.0%"]
+  })
+}
