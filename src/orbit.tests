@@ -30,6 +30,15 @@ test "a start on a root takes no steps" {
   expect orbit.steps() == 0
 }
 
+type Small = Int where 1 <= it <= 64
+
+test "a root that doesn't attract gets a guess just if it's exactly on it" (n: Small, d: Small) {
+  repeats = each(1, 2)
+  tested = solver("(z - {n}i/{d})^{repeats} (z + 1)", each(Kind.all), each("4", "5 + i"))
+  is_float = 64 * n % d == 0
+  expect (tested.ending("{n}i/{d}") == :root(1)) == is_float
+}
+
 test "a repeated root is reached, and so is one of two close roots" {
   expect solver("(z - 1)^12 (z + 1)", each(Kind.all)).ending("2 + i") == :root(1)
   expect solver("(z - 1)(z - 1.000000001)", damping: "0.5").ending("2") == :root(1)
