@@ -19,7 +19,7 @@ None.
 - A guess has reached a root when it's within 1e-8 of it, and so close that it can't leave. That
   distance grows with a root larger than 1, and shrinks when another root is nearer than that size.
 - A root that doesn't attract a method, as with `newton:2.5`, is marked so. It only gets a guess that
-  starts on it, to the last digit of a float.
+  starts exactly on it, so a float has to hold it. A start on a root such as 0.1 is lost to rounding.
 - A guess is lost to rounding when its estimated error passes 1% of the distances around it, or is
   as large as the cycle that it seems to be in. Some of these would converge in exact arithmetic.
 - A step that divides by zero is a runaway, even if it was rounding that put the guess on that spot.

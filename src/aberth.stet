@@ -86,6 +86,17 @@ fn snapped(z: Complex) -> Complex {
 
 // Returns p'(z) / p(z) for a snapped z, rounded only once. It's none if z is a root.
 fn slope_over_value(simple: Polynomial, z: Complex) -> Complex? {
+  (value, slope) = value_and_slope(simple, z)
+  slope.times(value.conjugate()).divide_to_complex(value.abs_squared())
+}
+
+// Whether one of `solve`'s results is the root itself, and not a rounding of it.
+pub fn is_exact_root(simple: Polynomial, z: Complex) -> Bool {
+  value_and_slope(simple, z).0.is_zero()
+}
+
+// Returns p(z) and p'(z) for a snapped z, both times one factor that makes them whole.
+fn value_and_slope(simple: Polynomial, z: Complex) -> (Gaussian, Gaussian) {
   shift = max(-last_bit(z), 0)
   (some(re), some(im)) = (
     Integer.from_float(z.re.ldexp(shift)),
@@ -100,5 +111,5 @@ fn slope_over_value(simple: Polynomial, z: Complex) -> Complex? {
     value = value.times(scaled_z).plus(numerator.shifted(shift * (simple.degree() - power)))
   }
 
-  slope.times(value.conjugate()).shifted(shift).divide_to_complex(value.abs_squared())
+  (value, slope.shifted(shift))
 }

@@ -41,7 +41,8 @@ pub spec fn Course.error(self, n: Int) -> F64 {
   step.stretch * (@error(n - 1) + noise) + noise + share * F64(@roots.degree) * step.blur
 }
 
-// It's within 1e-8 of a root, and so close that it can't leave, even allowing for its error.
+// It's within 1e-8 of a root, and so close that it can't leave, even allowing for its error and the
+// root's.
 pub spec fn Course.has_arrived(self, n: Int) -> Bool {
   root = @nearest(n)
   size = @nearest_point(n).abs()
@@ -49,6 +50,7 @@ pub spec fn Course.has_arrived(self, n: Int) -> Bool {
   @distance(n) <= max(1e-8 * min(max(size, 1.0), @roots.gap(root)), 1e-12 * size)
     and @distance(n) <= radius
     and @error(n) <= radius - @distance(n)
+    and (@roots.distinct.get(root)?.is_exact == true or 4.0 * F64.epsilon() * size < radius)
 }
 
 // It's right on a root, or its error has passed 1% of the distances around it.

@@ -88,6 +88,12 @@ pub fn Solver.follow(self, start: Complex) -> Orbit {
         <= @method.safe_radius(@roots, k)
   }
 
+  // A root that doesn't attract only gets a guess that's on the true root, and so stays there.
+  claim if result.ending is :root(k) and @method.growth(@roots.distinct[k].multiplicity) >= 0 {
+    @roots.distinct[k].is_exact
+      and result.path[result.path.size - 1].distance(@roots.distinct[k].at) <= 0.0
+  }
+
   // Unless the method pushes distant guesses out, a runaway is a guess that can't take another
   // step, so no higher step limit could bring it home.
   claim if result.ending is :undecided(:ran_away) and not @pushes_out {
@@ -233,9 +239,11 @@ fn Solver.drift_after(self, step: Step, z: Complex, distance: F64, drift: F64) -
 
 fn Solver.has_arrived(self, root: Int, distance: F64, drift: F64) -> Bool {
   target = @targets[root]
+  zero = @roots.distinct[root]
   distance <= target.tolerance
     and distance <= target.safe_radius
     and drift <= target.safe_radius - distance
+    and (zero.is_exact or noise_share * zero.at.abs() < target.safe_radius)
 }
 
 fn Solver.is_far_out(self, start: Complex, end: Complex) -> Bool {

@@ -4,7 +4,8 @@ import ./complex { Complex }
 import ./factoring { Factor }
 import ./polynomial { Polynomial }
 
-pub data Zero { at: Complex, multiplicity: Int }
+// Unless it's exact, `at` is a rounding of the true point.
+pub data Zero { at: Complex, is_exact: Bool, multiplicity: Int }
 
 pub type Roots {
   // Each root appears once, from left to right and then from bottom to top.
@@ -55,7 +56,10 @@ fn zeros_of(factors: [Factor]) -> List<Zero> {
       }
     }
 
-    for at in points { zeros.push(Zero { at, multiplicity: factor.multiplicity }) }
+    for at in points {
+      is_exact = aberth.is_exact_root(factor.polynomial, at)
+      zeros.push(Zero { at, is_exact, multiplicity: factor.multiplicity })
+    }
   }
 
   zeros.sorted_by(zero => (zero.at.re, zero.at.im))
