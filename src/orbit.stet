@@ -123,10 +123,10 @@ pub fn Solver.follow(self, start: Complex) -> Orbit {
     every n in 0..result.path.size { @course(start).has_arrived(n) == (n == result.path.size - 1) }
   }
 
-  // It's only in a cycle if it has come back within the limit, and its path has a whole lap.
+  // It's only in a cycle if its path ends with a whole lap, which comes back to where it began.
   claim if result.ending is :cycle(trap) {
     1 <= trap.period < result.path.size
-      and any n in trap.period..=@max_steps { @course(start).has_come_back(n, trap.period) }
+      and @course(start).has_come_back(result.path.size - 1, trap.period)
   }
 
   var path: List<Complex> = [start], landmark = 0

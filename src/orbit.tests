@@ -128,6 +128,36 @@ test "a cycle's path stops after one lap" {
   expect solver("z^3 - 2z + 2").follow(Complex(0.1, 0.0)).steps() == 13
 }
 
+// Under these factors a distant guess comes back in one step, so some cycles have very long ones.
+fn each_flinging_solver() -> Solver {
+  (text, damping) = each(
+    ("z^3 - 2z + 2", "1"),
+    ("z^3 + 1e-{each(2..=6)} z - 1", "3"),
+    ("z^3 + 0.001z - 1", "3.0001"),
+    ("z^5 + 0.5z^3 + i z^2 + 2", "5.001"),
+  )
+  solver(text, :newton, damping, max_steps: 3000)
+}
+
+test "each guess of a trace's last lap is retraced in the next one" {
+  tested = each_flinging_solver()
+  var laps = 0
+  for k in 1..=40 {
+    orbit = tested.follow(complex.polar(F64(k * k) / 1000.0, F64(k)))
+    :cycle(trap) = orbit.ending else continue
+    laps += 1
+
+    var z = orbit.path[orbit.steps()]
+    for earlier in orbit.path.last_items(trap.period) {
+      next = tested.next(z)
+      expect next.distance(earlier) <= 1e-5 * next.distance(z)
+      z = next
+    }
+  }
+
+  expect laps >= 10
+}
+
 test "two cycles of one period are told apart" {
   // With this damping each step takes z to 1/z.
   swapping = solver("z^2 - 1", damping: "2")
