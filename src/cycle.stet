@@ -62,9 +62,11 @@ pub fn detect(path: [Complex], landmark: Int, next: fn(Complex) -> Complex) -> C
 // Every guess has to come back, and not just one. After a very long step, any two guesses would
 // seem close.
 fn repeats(guesses: [Complex], period: Int) -> Bool {
-  every k in period..guesses.size {
-    guesses[k].distance(guesses[k - period]) <= match_share * guesses[k].distance(guesses[k - 1])
-  }
+  every k in period..guesses.size { comes_back(guesses, k, period) }
+}
+
+fn comes_back(guesses: [Complex], k: Int, period: Int) -> Bool {
+  guesses[k].distance(guesses[k - period]) <= match_share * guesses[k].distance(guesses[k - 1])
 }
 
 pub fn of(points: [Complex]) -> Cycle {
@@ -84,15 +86,14 @@ pub fn Cycle.is_same(self, other: Cycle) -> Bool {
   @period == other.period and @anchor.distance(other.anchor) <= match_share * @width
 }
 
-// Returns how much of the path it takes to reach this cycle and go around it once.
+// Returns how much of the path it takes to reach this cycle and go around it once. That lap is the
+// first one after which every guess comes back.
 pub fn Cycle.first_lap_end(self, path: [Complex]) -> Int {
-  claim min(1, path.size) <= result <= path.size
-  claim if path.size > @period { result > @period }
-  require @period >= 1
+  require 1 <= @period < path.size
+  claim @period < result <= path.size
+  claim result == path.size or comes_back(path, result - 1, @period)
 
-  for k in @period..path.size {
-    if path[k].distance(path[k - @period]) <= match_share * @width { return k + 1 }
-  }
-
-  path.size
+  var end = path.size
+  while end - 1 > @period and comes_back(path, end - 2, @period) { end -= 1 }
+  end
 }

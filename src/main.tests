@@ -319,6 +319,6 @@ test "a root that repels doesn't get a pixel that's only a rounding error from i
 
 test "a trace goes all the way around a cycle that has a very long step" with scenarios {
   with_tool(() => {
-    expect last_lines("z^3+1e-6z-1 -m newton:3 -t 0.5", 2).lines()[1].ends_with("3e+06 → 0")
+    expect last_lines("z^3+1e-6z-1 -m newton:3 -t 0.5", 2).lines()[1].ends_with("0 → 3000000 → 0")
   })
 }
