@@ -322,3 +322,29 @@ test "a trace goes all the way around a cycle that has a very long step" with sc
     expect last_lines("z^3+1e-6z-1 -m newton:3 -t 0.5", 2).lines()[1].ends_with("0 → 3000000 → 0")
   })
 }
+
+fn cycle_rows(arguments: Str) -> List<Text> {
+  run_command(arguments).stdout
+    .lines()
+    .filter(line => line.starts_with("    period") or line.starts_with("    other"))
+    .map(line => line.words().list().join(" "))
+}
+
+test "a cycle with a very long step is listed once, with its own period" with scenarios {
+  with_tool(() => {
+    rows = cycle_rows("z^5+0.5z^3+iz^2+2 -m newton:5.001 -s 14 --steps 2000")
+    expect rows.size == 1 and rows[0].starts_with("period 2: -111.5 + 114i → 0 ")
+  })
+}
+
+test "different cycles with very long steps are listed apart" with scenarios {
+  with_tool(() => {
+    // Each step takes z to 1/z, so each of the four guesses has a cycle of its own.
+    expect cycle_rows("z^2-1 -m newton:2 -c 0.002 -r 0.001 -s 2") == [
+      "period 2: 0 → 600 - 200i 1 25.0%",
+      "period 2: 0 → 384.6 - 76.9i 1 25.0%",
+      "period 2: 0 → 600 + 200i 1 25.0%",
+      "period 2: 0 → 384.6 + 76.9i 1 25.0%",
+    ]
+  })
+}
