@@ -1,6 +1,8 @@
+import ./complex { Complex }
 import ./formula { parse, parse_fraction }
 import ./method { Method }
 import ./roots
+import ./textbook { Textbook }
 import ./view { Side }
 
 fn newton(text: Str, side: Side, damping: Str = "1") -> Basins {
@@ -35,6 +37,51 @@ test "countless different cycles are all counted, but not all listed" {
   basins = newton("z^2 - 1", 20, damping: "2")
   expect basins.counts == Counts { by_root: [0, 0], cycles: 400, undecided: 0 }
   expect basins.traps().size == 100
+}
+
+// Returns the period of the textbook's path once it has long settled, and its farthest guess.
+fn settled_cycle(book: Textbook, method: Method, start: Complex) -> (Int, Complex) {
+  var path: List<Complex> = [start]
+  for k in 0..3000 { path.push(book.next(method, path[k])) }
+
+  far = path.last_items(20).max_by(z => z.abs()) else panic("the path has guesses")
+  var z = far
+  for period in 1..=20 {
+    z = book.next(method, z)
+    if z.distance(far) < 1e-7 * far.abs() { return (period, far) }
+  }
+
+  panic("it isn't in a short cycle")
+}
+
+test "the traps have the periods and the pixels of the textbook's cycles" {
+  (text, damping, radius) = each(
+    ("z^3 - 2z + 2", "1", "0.1"),
+    ("z^2 - 1", "2", each("0.5", "0.05", "0.005")),
+    ("z^3 + 1e-{each(2..=6)} z - 1", "3", "1"),
+    ("z^3 + 0.001z - 1", each("3.00001", "3.00003", "3.0001"), "1"),
+    ("z^5 + 0.5z^3 + i z^2 + 2", "5.001", "1"),
+  )
+  method = Method(:newton, parse_fraction(damping))
+  framed = View(parse_fraction("0"), parse_fraction(radius), 6)
+  basins = Basins(Solver(roots.find(parse(text)), method, 3000), framed)
+  book = Textbook(parse(text))
+
+  var fars = List<Complex>(), traps = List<(Int, Int)>()
+  for k, pixel in basins.pixels {
+    if pixel.ending is not :cycle(_) { continue }
+
+    (period, far) = settled_cycle(book, method, framed.guess(k))
+    if fars.find_where(known => known.distance(far) < 1e-6 * far.abs()) is some(known) {
+      traps[known].1 += 1
+    } else {
+      fars.push(far)
+      traps.push((period, 1))
+    }
+  }
+
+  expect basins.counts.cycles >= 10
+  expect basins.traps().map(trap => (trap.cycle.period, trap.pixels)).sorted() == traps.sorted()
 }
 
 test "a guess has strayed if another root was nearer than the one that it reaches" {
