@@ -29,9 +29,13 @@ None.
   typed. So on a quadratic `newton:4` and `newton:0.8+1.6i` don't, and anything above `newton:4` does.
 - Whether a root attracts is decided exactly too. So a simple root attracts `newton:1e-30`, and a
   triple root doesn't attract `newton:4.8+2.4i`, which only turns a guess around it.
-- A guess is in a cycle when it returns to within 1e-9 of a step's length, isn't drifting off, and
-  retraces each guess of that lap in the next one, to within 1e-5 of the step that leads there.
-  Halley's method stands still where the slope is zero, which is a cycle of period 1.
+- A guess is in a cycle when each guess of a lap returns to within 1e-9 of the step that leads there,
+  and it isn't drifting off. Halley's method stands still where the slope is zero, which is a cycle
+  of period 1.
+- To tell a cycle's period, where a trace has gone around it and whether two cycles are the same,
+  each guess is matched to within 1e-5 of the step that leads there. If rounding moves a cycle's
+  points by more than that, it may be listed more than once, or with a multiple of its period.
+- A cycle's points are listed to about four digits of its size, so close cycles may read alike.
 - Each map lists and draws the four largest of the first 100 cycles that it meets, from the top
   left. The rest are counted as "other cycles".
 - A pixel's guess is its exact middle, rounded to a float just as a traced start is. So only an odd

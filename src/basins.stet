@@ -89,7 +89,7 @@ pub fn Basins.traps(self) -> List<Trap> {
   var traps = List<Trap>()
   for pixel in @pixels {
     :cycle(cycle) = pixel.ending else continue
-    if traps.find_where(trap => trap.cycle.is_same(cycle)) is some(known) {
+    if traps.find_where(trap => @solver.is_same_cycle(trap.cycle, cycle)) is some(known) {
       traps[known].pixels += 1
     } else if traps.size < max_traps {
       traps.push(Trap { cycle, pixels: 1 })

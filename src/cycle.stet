@@ -45,7 +45,9 @@ pub fn detect(path: [Complex], landmark: Int, next: fn(Complex) -> Complex) -> C
   for k in 0..lap {
     invariant laps.size == lap + 1 + k and identical(laps[..=lap], path[landmark..])
 
+    // One long step would hide a guess's gap, so each has to return as closely as this one did.
     laps.push(next(laps[lap + k]))
+    if not comes_back(laps, lap + k + 1, lap, return_share) { return none }
   }
 
   // If the gap grows, the guess is only passing a cycle that repels it.
@@ -65,8 +67,8 @@ fn repeats(guesses: [Complex], period: Int) -> Bool {
   every k in period..guesses.size { comes_back(guesses, k, period) }
 }
 
-fn comes_back(guesses: [Complex], k: Int, period: Int) -> Bool {
-  guesses[k].distance(guesses[k - period]) <= match_share * guesses[k].distance(guesses[k - 1])
+fn comes_back(guesses: [Complex], k: Int, period: Int, share: F64 = match_share) -> Bool {
+  guesses[k].distance(guesses[k - period]) <= share * guesses[k].distance(guesses[k - 1])
 }
 
 pub fn of(points: [Complex]) -> Cycle {
@@ -82,8 +84,20 @@ pub fn of(points: [Complex]) -> Cycle {
   }
 }
 
-pub fn Cycle.is_same(self, other: Cycle) -> Bool {
-  @period == other.period and @anchor.distance(other.anchor) <= match_share * @width
+// Every point has to match, since the step that leads to the anchor may be a very long one.
+pub fn Cycle.is_same(self, other: Cycle, next: fn(Complex) -> Complex) -> Bool {
+  if @period != other.period or @anchor.distance(other.anchor) > match_share * @width {
+    return false
+  }
+
+  var own = @anchor, theirs = other.anchor
+  for _ in 1..@period {
+    before = replace(edit own, next(own))
+    theirs = next(theirs)
+    if own.distance(theirs) > match_share * own.distance(before) { return false }
+  }
+
+  true
 }
 
 // Returns how much of the path it takes to reach this cycle and go around it once. That lap is the

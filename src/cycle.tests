@@ -27,5 +27,5 @@ test "a guess has to return to within 1e-9 of a step, and no farther on the next
 
 test "cycles of different periods aren't the same, even if they share a point" {
   points = [complex.zero, complex.one, Complex(2.0, 0.0)]
-  expect not of(points[..2]).is_same(of(points))
+  expect not of(points[..2]).is_same(of(points), z => z)
 }

@@ -332,7 +332,7 @@ fn cycle_rows(arguments: Str) -> List<Text> {
 
 test "a cycle with a very long step is listed once, with its own period" with scenarios {
   with_tool(() => {
-    rows = cycle_rows("z^5+0.5z^3+iz^2+2 -m newton:5.001 -s 14 --steps 2000")
+    rows = cycle_rows("z^5+0.5z^3+iz^2+2 -m newton:5.001 -s 14 --steps 4000")
     expect rows.size == 1 and rows[0].starts_with("period 2: -111.5 + 114i → 0 ")
   })
 }

@@ -224,6 +224,10 @@ pub fn find_cycle(roots: Roots, method: Method, path: [Complex], landmark: Int) 
 
 fn Solver.next(self, z: Complex) -> Complex { z - @method.step(@roots, z).size }
 
+pub fn Solver.is_same_cycle(self, first: Cycle, second: Cycle) -> Bool {
+  first.is_same(second, z => @next(z))
+}
+
 // Lists a cycle's points in the order that they're visited.
 pub fn Solver.points(self, trap: Cycle) -> List<Complex> {
   var points: List<Complex> = [trap.anchor]

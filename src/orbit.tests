@@ -118,7 +118,7 @@ test "a cycle is the same one wherever it's entered" {
   trapped = solver("z^3 - 2z + 2")
   trap = trapped.cycle_from(each("0", "1", "0.1 + 0.02i", "1.01"))
   expect trapped.listed(trap) == ["0", "1"]
-  expect trap.is_same(trapped.cycle_from("0"))
+  expect trapped.is_same_cycle(trap, trapped.cycle_from("0"))
 }
 
 test "a cycle's path stops after one lap" {
@@ -161,8 +161,8 @@ test "each guess of a trace's last lap is retraced in the next one" {
 test "two cycles of one period are told apart" {
   // With this damping each step takes z to 1/z.
   swapping = solver("z^2 - 1", damping: "2")
-  expect swapping.cycle_from("2").is_same(swapping.cycle_from("0.5"))
-  expect not swapping.cycle_from("2").is_same(swapping.cycle_from("3"))
+  expect swapping.is_same_cycle(swapping.cycle_from("2"), swapping.cycle_from("0.5"))
+  expect not swapping.is_same_cycle(swapping.cycle_from("2"), swapping.cycle_from("3"))
 }
 
 test "a cycle that repels holds a guess that starts on it, but not one beside it" {
