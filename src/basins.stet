@@ -11,6 +11,7 @@ pub type Basins {
   pub readonly view: View,
   pub readonly pixels: List<Pixel>,
   pub readonly counts: Counts,
+  pub readonly traps: List<Trap>,
 }
   claim @pixels.size == @view.side * @view.side
   claim @counts.by_root.size == @solver.roots.distinct.size
@@ -44,7 +45,8 @@ pub fn Basins.new(solver: Solver, view: View) -> Basins {
   })
 
   counts = count(pixels, solver.roots.distinct.size)
-  Basins { solver, view, pixels, counts }
+  traps = find_traps(solver, pixels)
+  Basins { solver, view, pixels, counts, traps }
 }
 
 fn count(pixels: [Pixel], root_count: Size) -> Counts {
@@ -85,11 +87,11 @@ pub data Trap { cycle: Cycle, pixels: Int }
 const max_traps = 100
 
 // Returns the different cycles, starting with the one that catches the most pixels.
-pub fn Basins.traps(self) -> List<Trap> {
+fn find_traps(solver: Solver, pixels: [Pixel]) -> List<Trap> {
   var traps = List<Trap>()
-  for pixel in @pixels {
+  for pixel in pixels {
     :cycle(cycle) = pixel.ending else continue
-    if traps.find_where(trap => @solver.is_same_cycle(trap.cycle, cycle)) is some(known) {
+    if traps.find_where(trap => solver.is_same_cycle(trap.cycle, cycle)) is some(known) {
       traps[known].pixels += 1
     } else if traps.size < max_traps {
       traps.push(Trap { cycle, pixels: 1 })

@@ -28,7 +28,7 @@ test "the diagonals of z^4 - 1 never converge" {
 
 test "all the pixels of one trap are counted together" {
   basins = newton("z^3 - 2z + 2", 80)
-  [trap] = basins.traps() else panic("expected one trap")
+  [trap] = basins.traps else panic("expected one trap")
   expect trap.cycle.period == 2
   expect trap.pixels == basins.counts.cycles
 }
@@ -36,7 +36,7 @@ test "all the pixels of one trap are counted together" {
 test "countless different cycles are all counted, but not all listed" {
   basins = newton("z^2 - 1", 20, damping: "2")
   expect basins.counts == Counts { by_root: [0, 0], cycles: 400, undecided: 0 }
-  expect basins.traps().size == 100
+  expect basins.traps.size == 100
 }
 
 // Returns the period of the textbook's path once it has long settled, and its farthest guess.
@@ -81,7 +81,7 @@ test "the traps have the periods and the pixels of the textbook's cycles" {
   }
 
   expect basins.counts.cycles >= 10
-  expect basins.traps().map(trap => (trap.cycle.period, trap.pixels)).sorted() == traps.sorted()
+  expect basins.traps.map(trap => (trap.cycle.period, trap.pixels)).sorted() == traps.sorted()
 }
 
 test "a guess has strayed if another root was nearer than the one that it reaches" {

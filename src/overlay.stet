@@ -90,8 +90,7 @@ fn marker(view: View, z: Complex, name: Str, color: Str, is_below: Bool) -> Html
 
 pub fn marks(map: Basins, traces: [Orbit]) -> List<Html> {
   var parts = List<Html>()
-  traps = map.traps()
-  for trap in traps.first_items(report.max_listed_traps) {
+  for trap in map.traps.first_items(report.max_listed_traps) {
     var lap = map.solver.points(trap.cycle)
 
     // Going back over a single line would fill in its dashes.

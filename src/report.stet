@@ -86,8 +86,7 @@ fn trap_details(map: Basins) -> List<Row> {
   claim every row in result { row.is_detail }
 
   var details = List<Row>(), unlisted = map.counts.cycles
-  traps = map.traps()
-  for trap in traps.first_items(max_listed_traps) {
+  for trap in map.traps.first_items(max_listed_traps) {
     details.push(detail(cycle_label(map.solver, trap.cycle), trap.pixels, :cycle(trap.cycle)))
     unlisted -= trap.pixels
   }
