@@ -68,3 +68,7 @@ test "planted roots are each found once, with the number of times that they were
     expect root.multiplicity == planted.count(other => other == (re, im))
   }
 }
+
+test "roots in one column are listed from bottom to top" {
+  expect roots_of("(z - 0.1)((z - 0.1)^2 + 1)") == "0.1 - i (1), 0.1 (1), 0.1 + i (1)"
+}
