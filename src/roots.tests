@@ -69,6 +69,12 @@ test "planted roots are each found once, with the number of times that they were
   }
 }
 
+test "planted roots are listed from left to right, and then from bottom to top" (planted: Planted) {
+  found = find(parse(planted.map(((re, im)) => "(z - {re}/7 - {im}i)").join(""))).distinct
+  places = found.map(root => ((7.0 * root.at.re).round(), root.at.im.round()))
+  expect places == Set.of(planted).keys().sorted().map(((re, im)) => (F64(re), F64(im)))
+}
+
 test "roots in one column are listed from bottom to top" {
   expect roots_of("(z - 0.1)((z - 0.1)^2 + 1)") == "0.1 - i (1), 0.1 (1), 0.1 + i (1)"
 }
