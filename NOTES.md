@@ -15,7 +15,8 @@ None.
 ## Other rules
 - Coefficients are exact, so `z^2 - 0.2z + 0.01` has one double root, and roots that are only close
   stay two. `1/2z` means `z/2`.
-- Roots are numbered from left to right, and then from bottom to top.
+- Roots are numbered from left to right, and then from bottom to top. Two are in one column if their
+  real parts differ by no more than a float's last digit at the roots' size.
 - A guess has reached a root when it's within 1e-8 of it, and so close that it can't leave. That
   distance grows with a root larger than 1, and shrinks when another root is nearer than that size.
 - A root that doesn't attract a method, as with `newton:2.5`, is marked so. It only gets a guess that

@@ -62,7 +62,25 @@ fn zeros_of(factors: [Factor]) -> List<Zero> {
     }
   }
 
-  zeros.sorted_by(zero => (zero.at.re, zero.at.im))
+  put_in_order(edit zeros)
+  zeros
+}
+
+// Being in one column isn't transitive, so it can't be a sort's key. Each zero sinks in its column
+// afterward.
+fn put_in_order(edit zeros: [Zero]) {
+  zeros.sort_by(zero => zero.at.re)
+  for next in 1..zeros.size {
+    for k in reverse 0..next {
+      if not is_straight_below(zeros[k + 1].at, zeros[k].at) { break }
+      zeros.swap(k, k + 1)
+    }
+  }
+}
+
+// A zero's real part is rounded at the last digit of its larger part, so equal ones may differ.
+fn is_straight_below(z: Complex, other: Complex) -> Bool {
+  z.im < other.im and (z.re - other.re).abs() <= F64.epsilon() * (z.abs() + other.abs())
 }
 
 // Returns the distance from a root to the next nearest. A lone root gets one that suits its size.
