@@ -348,3 +348,10 @@ test "different cycles with very long steps are listed apart" with scenarios {
     ]
   })
 }
+
+test "a trace doesn't write a guess as 0 because the step to it was long" with scenarios {
+  with_tool(() => {
+    expect last_lines("z-1 -m newton -t 1e12", 1) == "  1000000000000 → 1 → 1"
+    expect last_lines("z^2-1 -m newton:2 -t 2e6 --steps 1", 1) == "  2000000 → 5e-07"
+  })
+}
