@@ -168,9 +168,10 @@ pub fn verdict(solver: Solver, orbit: Orbit) -> Text {
 fn path_lines(roots: Roots, orbit: Orbit) -> Text {
   var lines = "", line = " "
   for k, z in orbit.path {
-    // What's left when a step cancels nearly all of a guess is rounding noise.
+    // What's left when a step cancels nearly all of a guess is rounding noise, which begins some 14
+    // digits below the step's length.
     stride = z.distance(orbit.path[max(k - 1, 0)])
-    guess = z.format(digits_for(z, roots.gap(roots.nearest(z))), scale: 1e-6 * stride)
+    guess = z.format(digits_for(z, roots.gap(roots.nearest(z))), scale: 1e-8 * stride)
     if line.char_count() + guess.size + 3 > line_width { lines += "{replace(edit line, " ")}\n" }
 
     line += if k == 0 { " {guess}" } else { " → {guess}" }
