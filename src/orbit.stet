@@ -149,7 +149,10 @@ pub fn Solver.follow(self, start: Complex) -> Orbit {
     distance = z.distance(@roots.distinct[nearest].at)
     spec n = path.size - 1
     prove nearest == plan.nearest(n) and identical(distance, plan.distance(n))
-    prove @has_arrived(nearest, distance, drift) == plan.has_arrived(n)
+    prove @has_arrived(nearest, distance, drift) == plan.has_arrived(n) by {
+      arrives_as_planned(self, start, n)
+    }
+
     if @has_arrived(nearest, distance, drift) { return Orbit { path, ending: :root(nearest) } }
 
     // A guess that's exactly on a root here is on one that repels, so its drift decides the rest.
@@ -158,6 +161,8 @@ pub fn Solver.follow(self, start: Complex) -> Orbit {
     if not is_reliable { return Orbit { path, ending: :undecided(:rounding) } }
     prove plan.ending_at(n) is none
     if path.size > @max_steps {
+      prove plan.ending(n, @max_steps) is none
+
       // A guess that's far out is only leaving if the method keeps pushing it.
       doubt: Doubt = if @pushes_out and @is_far_out(start, z) { :ran_away } else { :out_of_steps }
       return Orbit { path, ending: :undecided(doubt) }
@@ -186,7 +191,12 @@ pub fn Solver.follow(self, start: Complex) -> Orbit {
       // A guess that lands on a root may be left circling it at the distance of a rounding error.
       if trap.width <= drift { return Orbit { path, ending: :undecided(:rounding) } }
 
-      path.truncate(trap.first_lap_end(path))
+      end = trap.first_lap_end(path)
+      prove identical(path[end - 1], plan.guess(end - 1))
+      prove identical(path[end - 2], plan.guess(end - 2))
+      prove identical(path[end - 1 - trap.period], plan.guess(end - 1 - trap.period))
+      prove plan.has_come_back(end - 1, trap.period)
+      path.truncate(end)
       return Orbit { path, ending: :cycle(trap) }
     }
 
@@ -242,12 +252,23 @@ fn Solver.drift_after(self, step: Step, z: Complex, distance: F64, drift: F64) -
 }
 
 fn Solver.has_arrived(self, root: Int, distance: F64, drift: F64) -> Bool {
+  claim if result and @targets[root].safe_radius == 0.0 { @roots.distinct[root].is_exact }
+
   target = @targets[root]
   zero = @roots.distinct[root]
   distance <= target.tolerance
     and distance <= target.safe_radius
     and drift <= target.safe_radius - distance
     and (zero.is_exact or noise_share * zero.at.abs() < target.safe_radius)
+}
+
+proof fn arrives_as_planned(solver: Solver, start: Complex, n: Int) {
+  require 0 <= solver.course(start).nearest(n) < solver.roots.distinct.size
+
+  claim {
+    plan = solver.course(start)
+    solver.has_arrived(plan.nearest(n), plan.distance(n), plan.error(n)) == plan.has_arrived(n)
+  }
 }
 
 fn Solver.is_far_out(self, start: Complex, end: Complex) -> Bool {
