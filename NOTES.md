@@ -1,7 +1,21 @@
 # Notes
 
 ## Open questions
-None.
+SPEC.md doesn't settle these. None of them gives a pixel a root's color wrongly.
+1. **Should a guess that only rounding puts on a zero slope be lost to rounding?** On
+   `(z-1)^2 + 1e-17z - 1`, the guess 1 runs away under Newton and stands still under Halley, though
+   the true slope there is 1e-17. Floats can't tell this from `z^2 + 1` from 1, which has to run
+   away. Telling them apart would take following such a guess again in exact arithmetic.
+2. **Should a guess that drifts too slowly to see still "circle forever"?** Every guess of `z^2 - 1`
+   does under `newton:1.9999999999`, though its roots attract. So does 1 + 1e-15 on `z^3 - 5z`,
+   beside a cycle that repels. The alternative is to call a guess undecided unless its cycle clearly
+   attracts, which would lose true cycles too, such as those of `newton:2`.
+3. **Should a guess that lands on a root that doesn't attract count for it?** On `z^2 - 1` under
+   `newton:2.5`, 5 steps exactly to -1. It's undecided, since floats can't tell that from a near
+   miss: out of steps with `--steps 10`, and lost to rounding with more. This needs exact steps too.
+4. **Do more than 16 roots need colors that are told apart by eye?** No color is shared, but roots 2
+   and 18 have shades within 5 of 255 in each of red, green and blue, and roots 2 and 34 within 2.
+   The alternatives are patterns, or a lower limit on the number of different roots.
 
 ## Rules that must always hold
 1. A pixel that never converges is never given a root's color.
@@ -24,6 +38,7 @@ None.
 - A guess is lost to rounding when its estimated error passes 1% of the distances around it, or is
   as large as the cycle that it seems to be in. Some of these would converge in exact arithmetic.
 - A step that divides by zero is a runaway, even if it was rounding that put the guess on that spot.
+- A trace leaves out a guess's digits that are some 14 places below the step that led to it.
 - Runaways are counted as a part of "undecided".
 - At the step limit, a guess is far out if it's 1,000 times farther out than the roots and its start.
 - Whether a method pushes distant guesses out is decided exactly, from the damping factor as it was
@@ -41,7 +56,8 @@ None.
   left. The rest are counted as "other cycles".
 - A pixel's guess is its exact middle, rounded to a float just as a traced start is. So only an odd
   `--size` puts guesses on a centered view's axes.
-- The view frames the roots, and widens for a traced start that would be out of sight.
+- The view frames the roots, and widens for a traced start that would be out of sight or close to
+  its edge.
 - A damping factor may be complex, and its real part has to be above 0.
 - The picture replaces any file of its name. Bad input exits with 2, and a failed save with 1.
 
@@ -55,5 +71,5 @@ SPEC.md gives none. Input beyond these is refused with a message.
   of the polynomial and of its derivative are 0, or from about 1e-90 to 1e90 in size.
 - Each part of any other number is 0, or from 1e-100 to 1e100 in size, and pixels are at least 1e-15
   of the center's size apart.
-- A map is at most 2,048 pixels a side, which takes about 200 MB, and a guess gets at most 100,000
+- A map is at most 2,048 pixels a side, which takes about 270 MB, and a guess gets at most 100,000
   steps.

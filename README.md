@@ -41,7 +41,8 @@ formula is read and its roots are found, and stop at the pixels' colors and the 
 **Maps and counts**
 - Map k is of the k-th method asked for, with the step limit and the size asked for. All the maps use
   one list of roots, in one order.
-- Each pixel ends as the path from its middle does, and after as many steps.
+- Each pixel ends as the path from its guess does, and after as many steps. That this guess is the
+  pixel's middle is only tested.
 - The counts for roots, cycles and undecided pixels are those of the map's pixels, and they add up
   to its size. So do the main rows of the table of counts, and each root's row has its own count.
 
@@ -59,8 +60,11 @@ formula is read and its roots are found, and stop at the pixels' colors and the 
 - A guess is only said to reach a root if its path ends within the safe radius worked out for that
   root, and its steps are counted up to the first guess that has arrived. The radius is 0 unless the
   root attracts, as it does just if |1 - a/n| or |1 - 2a/(n + 1)| is below 1 for its multiplicity n.
-- A guess is only said to be in a cycle if it stood still, or came back to where it was one period
-  earlier, to within 1e-5 of a step. Its trace has at least one lap.
+- A root that doesn't attract only gets a guess that's right on it, and only if the root was found to
+  be exactly that float. Finding that out is only tested.
+- A guess is only said to be in a cycle if its trace ends by standing still, or by coming back to
+  where it was one period earlier, to within 1e-5 of its last step. That the rest of that lap is
+  retraced too is only tested.
 - A method is found to push distant guesses out just when the formula above says so. Otherwise a
   guess is only called a runaway if its next step divides by zero or passes 1e140.
 - A higher step limit only changes the ending of a guess that the lower one stopped. So unless its
@@ -71,17 +75,18 @@ formula is read and its roots are found, and stop at the pixels' colors and the 
 - That the roots found are apart. If they aren't, the polynomial is refused.
 
 ## What's only tested
-- Reading the formula and the options, and finding the roots and their multiplicities, which is
-  what gives a repeated root one color.
+- Reading the formula and the options, and finding the roots, their order and their multiplicities,
+  which is what gives a repeated root one color.
 - That the steps are the textbook's, and that every guess within a safe radius converges, which
   src/method.stet argues.
 - That the estimate of rounding errors is large enough to keep a root's color from a guess that
-  never converges.
+  never converges. Drawn steps are compared with the same steps in exact arithmetic.
 - That the search for a cycle finds one, and its shortest period. Telling cycles apart, and whether
   a guess is far out.
 - That a root's shades look like one hue.
 - Writing the report and the SVG. src/picture.tests reads the picture back, and checks its pixels,
   swatches, scales, tables and marks against each other and against the maps.
+  src/report.tests reads traces back.
 
 test/reference.py compares saved pictures with the textbook methods, run with 55 digits or more, for
 real and complex coefficients and damping. It checks each pixel's root and shade, or its kind of gray.

@@ -36,7 +36,7 @@ const margin = 1.6
 const start_margin = 1.15
 
 // Frames the roots, unless the center or the radius is given. A traced start only changes the view
-// if it would be out of sight, so that adding a trace seldom changes the counts.
+// if it would be out of sight or close to the edge, so that adding one seldom changes the counts.
 pub fn framing(
   roots: [Complex],
   starts: [Complex],
