@@ -1,21 +1,7 @@
 # Notes
 
 ## Open questions
-SPEC.md doesn't settle these. None of them gives a pixel a root's color wrongly.
-1. **Should a guess that only rounding puts on a zero slope be lost to rounding?** On
-   `(z-1)^2 + 1e-17z - 1`, the guess 1 runs away under Newton and stands still under Halley, though
-   the true slope there is 1e-17. Floats can't tell this from `z^2 + 1` from 1, which has to run
-   away. Telling them apart would take following such a guess again in exact arithmetic.
-2. **Should a guess that drifts too slowly to see still "circle forever"?** Every guess of `z^2 - 1`
-   does under `newton:1.9999999999`, though its roots attract. So does 1 + 1e-15 on `z^3 - 5z`,
-   beside a cycle that repels. The alternative is to call a guess undecided unless its cycle clearly
-   attracts, which would lose true cycles too, such as those of `newton:2`.
-3. **Should a guess that lands on a root that doesn't attract count for it?** On `z^2 - 1` under
-   `newton:2.5`, 5 steps exactly to -1. It's undecided, since floats can't tell that from a near
-   miss: out of steps with `--steps 10`, and lost to rounding with more. This needs exact steps too.
-4. **Do more than 16 roots need colors that are told apart by eye?** No color is shared, but roots 2
-   and 18 have shades within 5 of 255 in each of red, green and blue, and roots 2 and 34 within 2.
-   The alternatives are patterns, or a lower limit on the number of different roots.
+None.
 
 ## Rules that must always hold
 1. A pixel that never converges is never given a root's color.
@@ -25,6 +11,10 @@ SPEC.md doesn't settle these. None of them gives a pixel a root's color wrongly.
 5. The path that I trace is the one that the method takes, and it ends as the map says it does.
 6. A guess that reaches a root or a cycle when given more steps is never called a runaway when given
    fewer, under a method that draws distant guesses back.
+7. A real guess ends the same way, after as many steps, on the strip, in a map and in a trace. With a
+   real polynomial and damping factor, it never reaches a root that isn't real.
+8. Every guess is in exactly one stretch, and a stretch's line is true of every guess in it.
+9. Each drawn step starts on the curve and aims at the guess that the method takes next.
 
 ## Other rules
 - Coefficients are exact, so `z^2 - 0.2z + 0.01` has one double root, and roots that are only close
@@ -35,9 +25,11 @@ SPEC.md doesn't settle these. None of them gives a pixel a root's color wrongly.
   distance grows with a root larger than 1, and shrinks when another root is nearer than that size.
 - A root that doesn't attract a method, as with `newton:2.5`, is marked so. It only gets a guess that
   starts exactly on it, so a float has to hold it. A start on a root such as 0.1 is lost to rounding.
+  A guess that lands on one later is undecided, as 5 is on `z^2 - 1` under `newton:2.5`.
 - A guess is lost to rounding when its estimated error passes 1% of the distances around it, or is
   as large as the cycle that it seems to be in. Some of these would converge in exact arithmetic.
 - A step that divides by zero is a runaway, even if it was rounding that put the guess on that spot.
+  Halley's method likewise stands still where only rounding makes the slope zero.
 - A trace leaves out a guess's digits that are some 14 places below the step that led to it.
 - Runaways are counted as a part of "undecided".
 - At the step limit, a guess is far out if it's 1,000 times farther out than the roots and its start.
@@ -60,6 +52,23 @@ SPEC.md doesn't settle these. None of them gives a pixel a root's color wrongly.
   its edge.
 - A damping factor may be complex, and its real part has to be above 0.
 - The picture replaces any file of its name. Bad input exits with 2, and a failed save with 1.
+
+### With `--real`
+- A polynomial is refused if a coefficient isn't real once it's multiplied out. So `(x - i)(x + i)` is
+  accepted, and `i x^2 - i` isn't, though its roots are real.
+- The view is the one that a map would have, so roots that aren't real help to frame it.
+- Whether a root is real is exact. The row of one that isn't has the note "(not real)" and no other.
+- A stretch is a whole run of neighboring guesses that reach one root, are in cycles of one period,
+  or are undecided for one reason. Only a root's stretch gives steps: its fewest and its most.
+- A stretch's ends get six digits, or the fewest more at which each reads unlike the guesses beside it.
+- Past 20 stretches, the 20 with the most guesses are listed, and a tie goes to the leftmost.
+- The vertical scale depends only on the polynomial and the view. It always includes 0, and reaches
+  at most twice as far from it as the tallest bend in view, plus a margin. If there's no bend, or that
+  would leave under 1/40 of the curve's width in sight, the curve's median height takes its place.
+- A line that leaves the panel is cut off at its edge, and keeps its slope. A step that divides by
+  zero or passes 1e140 has no next guess, and isn't drawn.
+- Trace A's first five guesses are numbered A0 to A4. A number is left out if it would cover another,
+  and the starts are numbered first.
 
 ### Limits
 SPEC.md gives none. Input beyond these is refused with a message.

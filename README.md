@@ -34,6 +34,13 @@ that's stopped by `--steps` has only run away if it's far out, and its method pu
 farther out. With damping factor a (1 if undamped) and degree n, counting repeated roots, that means
 |1 - a/n| > 1 for Newton, and |1 - 2a/(n + 1)| > 1 for Halley.
 
+## Limits
+- A guess that drifts too slowly to see is said to circle forever. Every guess of `z^2 - 1` is under
+  `newton:1.9999999999`, though its roots attract. So is 1 + 1e-15 on `z^3 - 5z`, beside a cycle that
+  repels.
+- Past 16 roots, some colors look alike. No color is shared, but roots 2 and 18 have shades within 5
+  of 255 in each of red, green and blue.
+
 ## What's proved
 The proofs are about the program's floating-point steps, in runs that finish. They begin once the
 formula is read and its roots are found, and stop at the pixels' colors and the rows of counts.
@@ -91,4 +98,4 @@ formula is read and its roots are found, and stop at the pixels' colors and the 
 test/reference.py compares saved pictures with the textbook methods, run with 55 digits or more, for
 real and complex coefficients and damping. It checks each pixel's root and shade, or its kind of gray.
 
-NOTES.md has the finer rules and the limits.
+NOTES.md has the finer rules, and the limits on input.
