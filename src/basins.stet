@@ -13,7 +13,7 @@ pub type Basins {
   pub readonly counts: Counts,
   pub readonly traps: List<Trap>,
 }
-  claim @pixels.size == @view.side * @view.side
+  claim @pixels.size == @view.pixel_count()
   claim @counts.by_root.size == @solver.roots.distinct.size
 
   // Each pixel ends as a trace from its middle does, and after as many steps.
@@ -23,7 +23,7 @@ pub type Basins {
   }
 
   // The counts for roots, cycles and undecided pixels add up to the picture's size.
-  claim @counts.by_root.sum() + @counts.cycles + @counts.undecided == @view.side * @view.side
+  claim @counts.by_root.sum() + @counts.cycles + @counts.undecided == @view.pixel_count()
   claim @counts.are_of(@pixels)
 
 pub data Counts { by_root: List<Int>, cycles: Int, undecided: Int }

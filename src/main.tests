@@ -355,3 +355,38 @@ test "a trace doesn't write a guess as 0 because the step to it was long" with s
     expect last_lines("z^2-1 -m newton:2 -t 2e6 --steps 1", 1) == "  2000000 → 5e-07"
   })
 }
+
+test "--real has one row of guesses, and its counts and shares are of those" with scenarios {
+  with_tool(() => {
+    expect run_command("z^2-1 --real -m newton -s 5").stdout.contains("""
+      5 real guesses, center 0, radius 1.6, at most 500 steps each
+
+      Newton
+        root 1      2   40.0%
+        root 2      2   40.0%
+        cycles      0    0.0%
+        undecided   1   20.0%
+          ran away  1   20.0%
+        total       5  100.0%
+      """)
+    expect run_command("z^2-1 --real -s 1").stdout.contains("\n1 real guess, center 0,")
+  })
+}
+
+test "--real refuses whatever isn't real, however slightly" with scenarios {
+  with_tool(() => {
+    (arguments, what) = each(
+      (each("x^2+i", "ix^2-i", "x^2-1+1e-299ix", "i"), "the polynomial's coefficients"),
+      ("x^2-1 -m newton -m {each("newton:1+0.6i", "halley:i")}", "the damping factor"),
+      ("x^2-1 -c {each("i", "1+1e-299i")}", "--center"),
+      ("x^2-1 -t 2 -t 1-1e-20i", "--trace"),
+    )
+    expect run_command("{arguments} --real") == refusal("with --real, {what} must be real")
+  })
+}
+
+test "--real accepts what's real once it's multiplied out" with scenarios {
+  with_tool(() => {
+    expect run_command("(x-2i)(x+2i) --real -s 2 -c i*i -t 1+0i -m newton:-i*i").exit_code == 0
+  })
+}

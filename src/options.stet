@@ -8,7 +8,7 @@ import ./method { Damping, Kind, Method }
 import ./orbit { StepLimit }
 import ./roots
 import ./study { Request }
-import ./view { Side, View }
+import ./view { Domain, Side, View }
 
 // Colors every starting guess by the root that it reaches. Write the polynomial in quotes, as in
 // "z^3 - 2z + 2" or "(z - 1)^2 (z + 0.5i)".
@@ -17,6 +17,7 @@ pub data Options {
   out: cli.File?,             // where to save the picture (roots.svg by default)
   methods: List<Text>,        // newton or halley, or a damped one such as newton:0.5
   starts: List<cli.AnyText>,  // trace the path from this guess, such as 0.3+0.2i
+  real: Bool,                 // study only real guesses, and draw the polynomial's graph
   center: cli.AnyText?,       // the middle of the maps; by default they frame the roots
   radius: cli.AnyText?,       // the distance from the middle to each edge
   size: Side = 480,           // pixels along each side of a map
@@ -28,6 +29,7 @@ pub Options is cli.Cli {
   out as "-o --out FILE",
   methods as "-m --method METHOD",
   starts as "-t --trace Z",
+  real as "--real",
   center as "-c --center Z",
   radius as "-r --radius R",
   size as "-s --size N",
@@ -38,32 +40,47 @@ pub data Mistake { message: Text }
 
 const default_methods: List<Text> = ["newton", "halley", "newton:0.5"]
 
+fn Options.domain(self) -> Domain {
+  if @real { :real_line } else { :plane }
+}
+
 pub fn Options.request(self) -> Request {
   claim if succeeds { result.max_steps == @steps and result.view.side == @size }
+  claim if succeeds { (result.view.domain is :real_line) == @real }
+
+  // On the real line, nothing that's typed in can take a guess off it.
+  claim if succeeds and @real {
+    result.starts.all(start => start.im == 0.0)
+      and result.methods.all(method => method.damping.im == 0.0)
+  }
 
   // The methods and the traces come in the order that they were typed in.
   claim if succeeds and not @methods.is_empty() {
-    result.methods.size == @methods.size
-      and every k in 0..@methods.size { identical(result.methods[k], read_method(@methods[k])) }
+    result.methods.size == @methods.size and every k in 0..@methods.size {
+      identical(result.methods[k], read_method(@methods[k], @domain()))
+    }
   }
 
   claim if succeeds {
     result.starts.size == @starts.size and every k in 0..@starts.size {
-      identical(result.starts[k], read_number("--trace", @starts[k].text()))
+      identical(result.starts[k], read_number("--trace", @starts[k].text(), @domain()))
     }
   }
 
   names = if @methods.is_empty() { default_methods } else { @methods }
-  methods = names.map(text => read_method(text))
-  starts = @starts.map(text => read_number("--trace", text.text()))
-  center = @center.map(text => read_fraction("--center", text.text()))
+  methods = names.map(text => read_method(text, @domain()))
+  starts = @starts.map(text => read_number("--trace", text.text(), @domain()))
+  center = @center.map(text => read_fraction("--center", text.text(), @domain()))
   radius = @radius.map(text => read_radius(text.text()))
 
   title = @polynomial.text()
   polynomial = formula.parse(title) catch e { fail misread("the polynomial", title, e) }
+  if @real and not polynomial.is_real() { fail not_real("the polynomial's coefficients") }
+
   found = roots.find(polynomial) catch refusal { fail Mistake { message: refusal.message } }
 
-  framed = view.framing(found.distinct.map(root => root.at), starts, center, radius, @size)
+  points = found.distinct.map(root => root.at)
+  framed = view.framing(points, starts, center, radius, @size, @domain())
   if framed.radius / F64(framed.side) < 1e-15 * framed.center.abs() {
     fail Mistake { message: "the pixels are too close together for floating point; raise --radius" }
   }
@@ -71,13 +88,13 @@ pub fn Options.request(self) -> Request {
   Request { title, roots: found, view: framed, methods, max_steps: @steps, starts }
 }
 
-fn read_method(text: Str) -> Method {
+fn read_method(text: Str, domain: Domain) -> Method {
   (name, factor) = text.cut(':')
   kind = Kind.from_name(name.lower_ascii()) else fail Mistake {
     message: "--method must be newton or halley, with a factor to damp it, as in newton:0.5",
   }
 
-  damping = read_fraction("the damping factor", factor else "1")
+  damping = read_fraction("the damping factor", factor else "1", domain)
   if Damping.of(damping.rounded()) is none {
     fail Mistake { message: "a damping factor's real part must be above 0" }
   }
@@ -86,7 +103,7 @@ fn read_method(text: Str) -> Method {
 }
 
 fn read_radius(text: Str) -> Fraction {
-  radius = read_fraction("--radius", text)
+  radius = read_fraction("--radius", text, :plane)
   if radius.numerator.re.sign() <= 0 or not radius.numerator.im.is_zero() {
     fail Mistake { message: "--radius must be a real number above 0" }
   }
@@ -94,18 +111,23 @@ fn read_radius(text: Str) -> Fraction {
   radius
 }
 
-fn read_number(what: Str, text: Str) -> Complex { read_fraction(what, text).rounded() }
+fn read_number(what: Str, text: Str, domain: Domain) -> Complex {
+  read_fraction(what, text, domain).rounded()
+}
 
 // The range keeps the square of every distance far from overflow and underflow.
-fn read_fraction(what: Str, text: Str) -> Fraction {
+fn read_fraction(what: Str, text: Str, domain: Domain) -> Fraction {
   exact = formula.parse_fraction(text) catch e { fail misread(what, text, e) }
   number = exact.rounded()
+  if domain is :real_line and number.im != 0.0 { fail not_real(what) }
   if not [number.re, number.im].all(part => part == 0.0 or 1e-100 <= part.abs() <= 1e100) {
     fail Mistake { message: "each part of {what} must be 0, or from 1e-100 to 1e100 in size" }
   }
 
   exact
 }
+
+fn not_real(what: Str) -> Mistake { Mistake { message: "with --real, {what} must be real" } }
 
 fn misread(what: Str, text: Str, error: scan.ParseError) -> Mistake {
   Mistake { message: "can't read {what} \"{text}\" at column {error.column}: {error.message}" }

@@ -19,6 +19,7 @@ test "each pixel's guess is the one that's traced if its middle is typed in" (
     out: none,
     methods: [],
     starts: middles,
+    real: false,
     center: cli.AnyText("({re} + {im}i)/100"),
     radius: cli.AnyText("{radius}/100"),
     size: side,

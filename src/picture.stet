@@ -12,6 +12,7 @@ import ./svg { Block, Style, char_width, faint_ink }
 
 const margin = 40
 const swatch_width = 18
+const strip_height = 32
 
 // Swatches show the shade that's typical of a map.
 const swatch_shade = 5
@@ -93,7 +94,11 @@ fn panel(map: Basins, starts: [Complex]) -> Block {
   title = svg.shortened(map.solver.method.title(), 48)
   block.parts.push(svg.text(0, block.new_line(26), title, Style { size: 18 }))
   block.height += 6
-  block.append(plane(map, shading, traces))
+  match map.view.domain {
+    :plane => block.append(plane(map, shading, traces))
+    :real_line => block.append(strip(map, shading))
+  }
+
   block.append(shade_legend(shading))
   block.append(count_table(map))
   block.height += 6
@@ -142,6 +147,19 @@ fn plane(map: Basins, shading: Shading, traces: [Orbit]) -> Block {
     parts: [drawn] + overlay.axes(map.view) + overlay.marks(map, traces),
     height: map_size + 22,
   }
+}
+
+// The frame shows where the strip is when its guesses are black.
+fn strip(map: Basins, shading: Shading) -> Block {
+  side = map.view.side
+  pixels = svg.raster(pixel_colors(map, shading), side)
+  drawn: Html = """
+    <rect x='-0.5' y='-0.5' width='{map_size + 1}' height='{strip_height + 1}' fill='none' stroke='{faint_ink}'/>
+    <svg class='strip' width='{map_size}' height='{strip_height}' viewBox='0 0 {side} 1' preserveAspectRatio='none' shape-rendering='crispEdges'>
+    {pixels}</svg>
+
+    """
+  Block { parts: [drawn], height: strip_height }
 }
 
 fn count_table(map: Basins) -> Block {

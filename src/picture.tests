@@ -4,7 +4,7 @@ import ./formula { max_degree, parse, parse_fraction }
 import ./method { Method }
 import ./orbit { Doubt }
 import ./study { Request }
-import ./view { View }
+import ./view { Domain, View }
 
 const side = 21
 
@@ -43,9 +43,9 @@ fn sections(study: Study) -> List<Text> {
 }
 
 // Returns the color of each pixel of the section's map, in rows from the top left.
-fn painted(section: Str) -> List<Text> {
-  var colors = List.filled(side * side, Text(""))
-  for path in between(section, "class='map'", "</svg>").lines()[1..] {
+fn painted(section: Str, class: Str = "map", rows: Int = side) -> List<Text> {
+  var colors = List.filled(rows * side, Text(""))
+  for path in between(section, "class='{class}'", "</svg>").lines()[1..] {
     for run in between(path, " d='", "z'").split('z') {
       first = whole(between(run, " ", "h")) * side + whole(between(run, "M", " "))
       for k in first..first + whole(between(run, "h", "v")) {
@@ -202,4 +202,29 @@ test "the maps are side by side, and within the picture" {
   expect corners.map(corner => corner[0]) == [0, 520, 1040]
   expect corners.all(corner => corner[1] == corners[0][1])
   expect whole(between(drawn, "width='", "'")) == 1040 + 480 + 2 * margin
+}
+
+fn real_study(title: Str, domain: Domain) -> Study {
+  Study(Request {
+    title,
+    roots: roots.find(parse(title)),
+    view: View(parse_fraction("0"), parse_fraction("2.625"), side, domain),
+    methods: [Method(:newton, parse_fraction("1")), Method(:halley, parse_fraction("0.5"))],
+    max_steps: 60,
+    starts: [],
+  })
+}
+
+test "a strip has the middle row of a map, colored by a map's rules" {
+  title = each("x^3 - 2x + 2", "(x - 1)^2 (x^4 - 2)", "x^2 + 1")
+  study = real_study(title, :real_line)
+  maps = real_study(title, :plane).maps
+  for k, section in sections(study)[1..] {
+    row = maps[k].pixels[side / 2 * side..][..side]
+    shading = Shading.fit(row)
+    expect section.contains("width='480' height='{strip_height}' viewBox='0 0 {side} 1'")
+    expect section.contains(">{shading.fewest} or fewer steps<") and not section.contains("'map'")
+    expect painted(section, "strip", rows: 1)
+      == row.map(pixel => palette.color(pixel.ending, shading.shade(pixel.steps)).hex())
+  }
 }

@@ -53,13 +53,17 @@ pub fn setting(request: Request) -> Text {
   center = view.center.format(digits_for(view.center, view.radius))
   radius = Complex(view.radius, 0.0).format(6)
   limit = request.max_steps.with_noun("step", "steps")
-  "{view.side} x {view.side} guesses, center {center}, radius {radius}, at most {limit} each"
+  guesses = match view.domain {
+    :plane => "{view.side} x {view.side} guesses"
+    :real_line => view.side.with_noun("real guess", "real guesses")
+  }
+
+  "{guesses}, center {center}, radius {radius}, at most {limit} each"
 }
 
 // The rows that aren't details add up to the map's size.
 pub fn rows(map: Basins) -> List<Row> {
-  claim result.sum(row => if row.is_detail { 0 } else { row.pixels })
-    == map.view.side * map.view.side
+  claim result.sum(row => if row.is_detail { 0 } else { row.pixels }) == map.view.pixel_count()
 
   // Each root's row has its own count, and the ending that its swatch is colored by.
   claim result.size >= map.counts.by_root.size and every k, pixels in map.counts.by_root {

@@ -56,14 +56,14 @@ pub fn Block.append(edit self, below: Block) {
   @height += below.height
 }
 
-// Draws a square of pixels, one unit each, as one path for each color.
-pub fn raster(pixels: [Rgb], side: Int) -> List<Html> {
-  require pixels.size == side * side
+// Draws rows of pixels, one unit each, as one path for each color.
+pub fn raster(pixels: [Rgb], width: Int) -> List<Html> {
+  require width > 0, pixels.size % width == 0
 
   var outlines = Map<Rgb, Text>()
-  for y in 0..side {
+  for y in 0..pixels.size / width {
     var x = 0
-    for run in pixels[y * side..(y + 1) * side].chunks_by(color => color) {
+    for run in pixels[y * width..(y + 1) * width].chunks_by(color => color) {
       outlines.get_or_insert(run[0], "").add("M{x} {y}h{run.size}v1H{x}z")
       x += run.size
     }

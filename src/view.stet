@@ -1,4 +1,4 @@
-// The square of the complex plane that the maps show, and its pixels.
+// The square of the complex plane that the maps show, or the part of the real line, and its pixels.
 import ./complex { Complex }
 import ./formula { parse_fraction }
 import ./gaussian { Fraction }
@@ -6,7 +6,11 @@ import ./gaussian { Fraction }
 // Pixels along each side of a map.
 pub type Side = Int where 1 <= it <= 2048
 
+// Where the guesses come from. The real line has a single row of pixels.
+pub type Domain = plane | real_line
+
 pub type View {
+  pub readonly domain: Domain,
   pub readonly center: Complex,
   pub readonly radius: F64,  // the distance from the center to each edge
   pub readonly side: Side,
@@ -15,8 +19,8 @@ pub type View {
 
 // Each middle is only rounded once. Otherwise one that's near 0 would keep the center's rounding
 // error, which can be most of it, and could be moved off a border. The radius has to be real.
-pub fn View.new(center: Fraction, radius: Fraction, side: Side) -> View {
-  claim result.side == side
+pub fn View.new(center: Fraction, radius: Fraction, side: Side, domain: Domain = :plane) -> View {
+  claim result.side == side and result.domain == domain
 
   diagonal = List.filled_by(side, k => {
     half_pixels = 2 * k + 1 - side
@@ -28,7 +32,11 @@ pub fn View.new(center: Fraction, radius: Fraction, side: Side) -> View {
     center.plus(offset).rounded()
   })
 
-  View { center: center.rounded(), radius: radius.rounded().re, side, diagonal }
+  // Rounding may leave the middle of a real polynomial's roots just off the real line.
+  var middle = center.rounded()
+  if domain is :real_line { middle.im = 0.0 }
+
+  View { domain, center: middle, radius: radius.rounded().re, side, diagonal }
 }
 
 // How much farther than the outermost root or start a view reaches when nobody chose its radius.
@@ -43,8 +51,9 @@ pub fn framing(
   center: Fraction?,
   radius: Fraction?,
   side: Side,
+  domain: Domain = :plane,
 ) -> View {
-  claim result.side == side
+  claim result.side == side and result.domain == domain
 
   between = Complex(midrange(roots.map(z => z.re)), midrange(roots.map(z => z.im)))
   exact_middle = center else Fraction.of(between)
@@ -52,7 +61,7 @@ pub fn framing(
   spread = reach(roots, middle)
   for_roots = if spread > 0.0 { margin * spread } else { margin * max(middle.abs(), 1.0) }
   fitted = to_two_digits(max(for_roots, start_margin * reach(starts, middle)))
-  View(exact_middle, radius else fitted, side)
+  View(exact_middle, radius else fitted, side, domain)
 }
 
 fn reach(points: [Complex], middle: Complex) -> F64 {
@@ -68,11 +77,25 @@ fn to_two_digits(x: F64) -> Fraction {
   parse_fraction(Complex(x, 0.0).format(2)) catch _ { panic("a real number reads back") }
 }
 
-pub fn View.pixel_count(self) -> Int { @side * @side }
+pub fn View.pixel_count(self) -> Int {
+  claim result == if @domain is :real_line { @side } else { @side * @side }
+
+  match @domain {
+    :plane => @side * @side
+    :real_line => @side
+  }
+}
 
 // Returns the guess at the middle of a pixel. Pixels are numbered in rows, from the top left.
 pub fn View.guess(self, pixel: Int) -> Complex {
-  Complex(@diagonal[pixel % @side].re, @diagonal[@side - 1 - pixel / @side].im)
+  claim if @domain is :real_line { result.im == 0.0 }
+
+  im = match @domain {
+    :plane => @diagonal[@side - 1 - pixel / @side].im
+    :real_line => 0.0
+  }
+
+  Complex(@diagonal[pixel % @side].re, im)
 }
 
 // Returns how far across and how far down the map a point is, each from 0 to 1 if it's in view.
@@ -85,6 +108,13 @@ test "pixels run in rows from the top left" {
   view = View(parse_fraction("10"), parse_fraction("2"), 2)
   expect List.filled_by(4, k => view.guess(k).format(6)) == ["9 + i", "11 + i", "9 - i", "11 - i"]
   expect view.locate(view.guess(1)) == (0.75, 0.25)
+}
+
+test "the real line has one row of pixels, and none of its center's rounding" {
+  view = View(parse_fraction("10 + 1e-17i"), parse_fraction("3"), 3, :real_line)
+  expect List.filled_by(view.pixel_count(), k => view.guess(k))
+    == [Complex(8.0, 0.0), Complex(10.0, 0.0), Complex(12.0, 0.0)]
+  expect view.center == Complex(10.0, 0.0)
 }
 
 test "a view frames its points, unless it's told otherwise" {
