@@ -73,9 +73,8 @@ pub fn Basins.count_doubt(self, doubt: Doubt) -> Int {
 pub fn Basins.count_strays(self) -> Int {
   var strays = 0
   for k, pixel in @pixels {
-    if pixel.ending is :root(root) and @solver.roots.nearer_than(root, @view.guess(k)) is not none {
-      strays += 1
-    }
+    :root(root) = pixel.ending else continue
+    if @solver.roots.nearer_than(root, @view.guess(k), @view.domain) is not none { strays += 1 }
   }
 
   strays

@@ -390,3 +390,25 @@ test "--real accepts what's real once it's multiplied out" with scenarios {
     expect run_command("(x-2i)(x+2i) --real -s 2 -c i*i -t 1+0i -m newton:-i*i").exit_code == 0
   })
 }
+
+test "with --real, a root that isn't real has that note and no other" with scenarios {
+  with_tool(() => {
+    arguments = "'((x-1)^2+1e-18)(x+2)' -m newton:2.5 -s 1 -c -2 -r 1"
+    expect root_rows("{arguments} --real") == [
+      "root 1 (doesn't attract) 1 100.0%",
+      "root 2 (not real) 0 0.0%",
+      "root 3 (not real) 0 0.0%",
+    ]
+    expect root_rows(arguments)[1] == "root 2 (doesn't attract) 0 0.0%"
+  })
+}
+
+test "a root that isn't real only counts as nearer without --real" with scenarios {
+  with_tool(() => {
+    arguments = "x^3-2x+2 -m newton -s 1 -c 0.3 -t 0.3"
+    on_line = run_command("{arguments} --real").stdout
+    expect on_line.contains(" 0.0% of guesses") and on_line.contains("root 1 in 13 steps.")
+    in_plane = run_command(arguments).stdout
+    expect in_plane.contains("100.0% of guesses") and in_plane.contains("13 steps, though root")
+  })
+}

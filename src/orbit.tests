@@ -338,3 +338,17 @@ test "a step's true error is within its estimate" (
   distance = z.distance(tested.roots.distinct[tested.roots.nearest(z)].at)
   expect error <= tested.drift_after(tested.method.step(tested.roots, z), z, distance, 0.0)
 }
+
+test "a real guess stays real, and never reaches a root that isn't, however near the line it is" (
+  depth: Digits,
+  offset: Digits,
+  repeats: Pick,
+  kind: Kind,
+) {
+  // The roots 1 ± 1e-10i are about as close as roots are allowed to be.
+  text = "((x - 1)^2 + 1e-{5 + depth})^{repeats + 1} (x + 2)"
+  tested = solver(text, kind, each("1", "0.5", "2", "3.5"))
+  orbit = tested.follow(parse_fraction(each("1", "1 + 1e-{offset}", "-{offset}")).rounded())
+  expect orbit.path.all(z => z.im == 0.0)
+  expect orbit.ending is not :root(1 | 2)
+}

@@ -104,7 +104,7 @@ fn panel(map: Basins, starts: [Complex]) -> Block {
   block.height += 6
   block.add_paragraph(report.strays(map), map_size)
   for k, orbit in traces {
-    verdict = "{report.trace_name(k)}: {report.verdict(map.solver, orbit)}"
+    verdict = "{report.trace_name(k)}: {report.verdict(map, orbit)}"
     block.add_paragraph(verdict, map_size, Style { color: overlay.trace_color(k) })
   }
 

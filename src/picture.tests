@@ -181,8 +181,7 @@ test "each map has the report's rows and verdicts below it, and its traps are da
       .map(line => words(line))
     said = texts.join(" ").replace("&#39;", "'")
     rows = report.rows(map).map(row => "{row.label} {row.pixels} {report.share(row.pixels, map)}")
-    verdicts =
-      study.request.starts.map(start => report.verdict(map.solver, map.solver.follow(start)))
+    verdicts = study.request.starts.map(start => report.verdict(map, map.solver.follow(start)))
     expect said.ends_with("{rows.join(" ")} {report.strays(map)} A: {verdicts[0]} B: {verdicts[1]}")
 
     if study.request.title == "z^3 - 2z + 2" and k == 1 {

@@ -30,7 +30,7 @@ pub fn text(study: Study) -> Text {
     for map in study.maps {
       orbit = map.solver.follow(start)
       out += "\nTrace {trace_name(k)} by {map.solver.method.title()}\n"
-      out += "  {verdict(map.solver, orbit)}\n{path_lines(map.solver.roots, orbit)}"
+      out += "  {verdict(map, orbit)}\n{path_lines(map.solver.roots, orbit)}"
     }
   }
 
@@ -75,15 +75,19 @@ pub fn rows(map: Basins) -> List<Row> {
     invariant all.sum(row => if row.is_detail { 0 } else { row.pixels })
       == map.counts.by_root[..k].sum()
 
-    attracts = map.solver.method.attracts(map.solver.roots.distinct[k].multiplicity)
-    note = if attracts { "" } else { " (doesn't attract)" }
-    all.push(Row { label: "root {k + 1}{note}", pixels, ending: :root(k) })
+    all.push(Row { label: "root {k + 1}{root_note(map, k)}", pixels, ending: :root(k) })
   }
 
   all.push(Row { label: "cycles", pixels: map.counts.cycles, ending: none })
   all += trap_details(map)
   all.push(Row { label: "undecided", pixels: map.counts.undecided, ending: none })
   all + doubt_details(map)
+}
+
+fn root_note(map: Basins, k: Int) -> Text {
+  root = map.solver.roots.distinct[k]
+  if map.view.domain is :real_line and not root.is_real() { return " (not real)" }
+  if map.solver.method.attracts(root.multiplicity) { "" } else { " (doesn't attract)" }
 }
 
 fn trap_details(map: Basins) -> List<Row> {
@@ -151,12 +155,14 @@ pub fn trace_name(index: Int) -> Text {
 
 expect [0, 25, 26, 702].map(index => trace_name(index)) == ["A", "Z", "AA", "AAA"]
 
-pub fn verdict(solver: Solver, orbit: Orbit) -> Text {
+pub fn verdict(map: Basins, orbit: Orbit) -> Text {
+  solver = map.solver
   start = orbit.path[0]
   steps = orbit.steps().with_noun("step", "steps")
   fate = match orbit.ending {
     :root(root) => {
-      aside = solver.roots.nearer_than(root, start).map(k => ", though root {k + 1} was nearer")
+      nearer = solver.roots.nearer_than(root, start, map.view.domain)
+      aside = nearer.map(k => ", though root {k + 1} was nearer")
       "reaches root {root + 1} in {steps}{aside else ""}"
     }
     :cycle(cycle) => "circles forever, with {cycle_label(solver, cycle)}"

@@ -3,6 +3,7 @@ import ./aberth
 import ./complex { Complex }
 import ./factoring { Factor }
 import ./polynomial { Polynomial }
+import ./view { Domain }
 
 // Unless it's exact, `at` is a rounding of the true point.
 pub data Zero { at: Complex, is_exact: Bool, multiplicity: Int }
@@ -25,6 +26,10 @@ pub table Refusal | message: Str {
 
 // As a share of the roots' size. It leaves some 100,000 floats between any two roots.
 const min_gap = 1e-10
+
+// This is exact for a real polynomial. Any other root's conjugate is a root too, and `find` has
+// made sure that the two are over `min_gap` apart.
+pub fn Zero.is_real(self) -> Bool { @at.im.abs() <= min_gap / 4.0 * @at.abs() }
 
 pub fn find(whole: Polynomial) -> Roots {
   if whole.degree() < 1 { fail Refusal.constant }
@@ -101,9 +106,20 @@ pub fn Roots.nearest(self, z: Complex) -> Int {
   @distinct.find_min_by(root => (z - root.at).abs_squared()) else panic("there's always a root")
 }
 
-// Returns the root that's nearest to z, if it's nearer than `root` by more than rounding.
-pub fn Roots.nearer_than(self, root: Int, z: Complex) -> Int? {
-  nearest = @nearest(z)
+fn Roots.nearest_real(self, z: Complex) -> Int? {
+  real = List.filled_by(@distinct.size, k => k).filter(k => @distinct[k].is_real())
+  real.min_by(k => (z - @distinct[k].at).abs_squared())
+}
+
+// Returns the domain's root that's nearest to z, if it's nearer than `root` by more than rounding.
+pub fn Roots.nearer_than(self, root: Int, z: Complex, domain: Domain) -> Int? {
+  claim if domain is :real_line and result is some(k) { @distinct[k].is_real() }
+
+  nearest = match domain {
+    :plane => @nearest(z)
+    :real_line => try @nearest_real(z)
+  }
+
   is_nearer = z.distance(@distinct[nearest].at) < (1.0 - 1e-12) * z.distance(@distinct[root].at)
   if is_nearer { nearest } else { none }
 }

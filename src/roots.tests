@@ -78,3 +78,24 @@ test "planted roots are listed from left to right, and then from bottom to top" 
 test "roots in one column are listed from bottom to top" {
   expect roots_of("(z - 0.1)((z - 0.1)^2 + 1)") == "0.1 - i (1), 0.1 (1), 0.1 + i (1)"
 }
+
+type Depth = Int where 0 <= it <= 10
+
+test "a root is real just if it was planted on the real line, however close the others are" (
+  planted: Planted,
+  depth: Depth,
+) {
+  // Each point off the line is planted with its conjugate, at most 3e-depth away.
+  text = planted.map(((re, im)) => "((x - {re}/7)^2 + ({im}e-{depth})^2)").join("")
+  found = find(parse(text)).distinct
+  on_line = Set.of(planted.filter(((_, im)) => im == 0)).keys().sorted()
+  expect found.filter(root => root.is_real()).map(root => root.at)
+    == on_line.map(((re, _)) => Complex(F64(re) / 7.0, 0.0))
+}
+
+test "on the real line, only a real root is nearer" {
+  found = find(parse("(x + 3)(x^2 + 1)(x - 2)"))
+  expect found.nearer_than(3, complex.zero, :plane) is some(1 | 2)
+  expect found.nearer_than(3, complex.zero, :real_line) is none
+  expect found.nearer_than(0, complex.zero, :real_line) == 3
+}
