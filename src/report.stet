@@ -5,7 +5,9 @@ import ./complex { Complex }
 import ./cycle { Cycle }
 import ./orbit { Doubt, Ending, Orbit, Solver }
 import ./roots { Roots }
+import ./stretches { Stretch }
 import ./study { Request, Study }
+import ./view { View }
 
 // A line of a map's counts. `ending` stands for the pixels that it counts, if they look alike.
 pub data Row { label: Text, pixels: Int, ending: Ending?, is_detail: Bool = false }
@@ -24,6 +26,7 @@ pub fn text(study: Study) -> Text {
   out += "\n{setting(request)}\n"
   for map in study.maps {
     out += "\n{map.solver.method.title()}\n{count_table(map)}  {strays(map)}\n"
+    if map.view.domain is :real_line { out += stretch_lines(map) }
   }
 
   for k, start in request.starts {
@@ -145,6 +148,45 @@ pub fn share(pixels: Int, map: Basins) -> Text {
 
 pub fn strays(map: Basins) -> Text {
   "{share(map.count_strays(), map)} of guesses reach a root that isn't their nearest."
+}
+
+fn stretch_lines(map: Basins) -> Text {
+  all = stretches.find(map.pixels)
+  listed = stretches.longest(all)
+  lines = listed.map(run => "  {stretch_line(map.view, run)}\n").join("")
+  others = all.size - listed.size
+  if others == 0 { return lines }
+
+  "{lines}  and {others.with_noun("other stretch", "other stretches")}\n"
+}
+
+fn stretch_line(view: View, run: Stretch) -> Text {
+  to_last = if run.last == run.first { "" } else { " to {real_guess(view, run.last)}" }
+  fate = match run.fate {
+    :root(root) => "root {root + 1} in {step_range(run.fewest, run.most)}"
+    :cycle(period) => "cycle of period {period}"
+    :undecided(doubt) => "{doubt.label}"
+  }
+
+  "{real_guess(view, run.first)}{to_last}: {fate}"
+}
+
+fn step_range(fewest: Int, most: Int) -> Text {
+  if fewest == most { return most.with_noun("step", "steps") }
+
+  "{fewest.with_commas()} to {most.with_commas()} steps"
+}
+
+// Writes a guess with six digits, or as many more as tell it from its neighbors.
+fn real_guess(view: View, pixel: Int) -> Text {
+  guess = view.guess(pixel)
+  neighbors = [pixel - 1, pixel + 1].filter(k => 0 <= k < view.side).map(k => view.guess(k))
+  var digits = 6
+  while digits < 17 and neighbors.any(other => other.format(digits) == guess.format(digits)) {
+    digits += 1
+  }
+
+  guess.format(digits)
 }
 
 // Traces are lettered A to Z, then AA, AB and so on, since the roots have the numbers.
