@@ -62,9 +62,10 @@ None.
   or are undecided for one reason. Only a root's stretch gives steps: its fewest and its most.
 - A stretch's ends get six digits, or the fewest more at which each reads unlike the guesses beside it.
 - Past 20 stretches, the 20 with the most guesses are listed, and a tie goes to the leftmost.
-- The vertical scale depends only on the polynomial and the view. It always includes 0, and reaches
-  at most twice as far from it as the tallest bend in view, plus a margin. If there's no bend, or that
-  would leave under 1/40 of the curve's width in sight, the curve's median height takes its place.
+- The vertical scale always includes 0, and follows the curve to twice the height of the tallest bend
+  in view, plus a margin. If there's no bend, or that would leave under 1/40 of the curve's width in
+  sight, the curve's median height takes its place. It's linear, so far smaller bends look flat.
+- The scale reaches up to four times as far, if that takes in the curve's point at a traced start.
 - A line that leaves the panel is cut off at its edge, and keeps its slope. A step that divides by
   zero or passes 1e140 has no next guess, and isn't drawn.
 - Trace A's first five guesses are numbered A0 to A4. A number is left out if it would cover another,

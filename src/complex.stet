@@ -60,7 +60,7 @@ fn format_part(part: F64, digits: Int, largest: F64) -> Text {
   printf.format_double(rounded, 'g', digits)
 }
 
-fn decimal_exponent(x: F64) -> Int {
+pub fn decimal_exponent(x: F64) -> Int {
   x.abs().log10().floor().to_int(-400, 400) else panic("zero has no exponent")
 }
 

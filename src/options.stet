@@ -85,7 +85,7 @@ pub fn Options.request(self) -> Request {
     fail Mistake { message: "the pixels are too close together for floating point; raise --radius" }
   }
 
-  Request { title, roots: found, view: framed, methods, max_steps: @steps, starts }
+  Request { title, polynomial, roots: found, view: framed, methods, max_steps: @steps, starts }
 }
 
 fn read_method(text: Str, domain: Domain) -> Method {

@@ -13,6 +13,7 @@ fn each_study() -> Study {
   title = each("z^3 - 2z + 2", "(z - i)^2 (z^4 - 1)", "z^4 - 1", "z^64 - 1")
   Study(Request {
     title,
+    polynomial: parse(title),
     roots: roots.find(parse(title)),
     view: View(parse_fraction("0"), parse_fraction("1.3125"), side),
     methods: [
@@ -206,6 +207,7 @@ test "the maps are side by side, and within the picture" {
 fn real_study(title: Str, domain: Domain) -> Study {
   Study(Request {
     title,
+    polynomial: parse(title),
     roots: roots.find(parse(title)),
     view: View(parse_fraction("0"), parse_fraction("2.625"), side, domain),
     methods: [Method(:newton, parse_fraction("1")), Method(:halley, parse_fraction("0.5"))],

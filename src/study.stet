@@ -3,11 +3,13 @@ import ./basins { Basins }
 import ./complex { Complex }
 import ./method { Method }
 import ./orbit { Solver, StepLimit }
+import ./polynomial { Polynomial }
 import ./roots { Roots }
 import ./view { View }
 
 pub data Request {
   title: Text,
+  polynomial: Polynomial,
   roots: Roots,
   view: View,
   methods: List<Method>,
