@@ -10,29 +10,29 @@ import ./view { View }
 // A map is always this wide in the layout, and more pixels only make it finer.
 pub const map_size = 480
 
-const extent = F64(map_size)
+pub const extent = F64(map_size)
 const trace_colors: List<Text> = ["#fff36b", "#9ff9ff", "#ffc2e8"]
 
 pub fn trace_color(index: Int) -> Text { trace_colors[index % trace_colors.size] }
 
 // A place in the layout, from the map's top left. It may be far outside the map.
-data Spot { x: F64, y: F64 }
+pub data Spot { x: F64, y: F64 }
 
 Spot is vector
 
-fn spot(view: View, z: Complex) -> Spot {
+pub fn spot(view: View, z: Complex) -> Spot {
   (across, down) = view.locate(z)
   Spot { x: across, y: down } * extent
 }
 
 fn Spot.is_on_map(self) -> Bool { 0.0 <= @x <= extent and 0.0 <= @y <= extent }
 
-fn Spot.coordinates(self) -> Text { "{@x.to_fixed(1)} {@y.to_fixed(1)}" }
+pub fn Spot.coordinates(self) -> Text { "{@x.to_fixed(1)} {@y.to_fixed(1)}" }
 
 fn Spot.flipped(self) -> Spot { Spot { x: @y, y: @x } }
 
 // Returns the part of a line that's on the map. Viewers drop a line whose end is very far away.
-fn clip(from: Spot, to: Spot) -> (Spot, Spot)? {
+pub fn clip(from: Spot, to: Spot) -> (Spot, Spot)? {
   (a, b) = try clip_across(from, to)
   (c, d) = try clip_across(a.flipped(), b.flipped())
   (c.flipped(), d.flipped())
@@ -75,8 +75,7 @@ fn line(view: View, points: [Complex], color: Str, dashes: Str = "none") -> Html
 }
 
 // Rings a point, and names it beside the ring so that its pixel stays in sight.
-fn marker(view: View, z: Complex, name: Str, color: Str, is_below: Bool) -> Html {
-  at = spot(view, z)
+pub fn marker(at: Spot, name: Str, color: Str, is_below: Bool) -> Html {
   if not at.is_on_map() { return "" }
 
   """
@@ -100,54 +99,56 @@ pub fn marks(map: Basins, traces: [Orbit]) -> List<Html> {
 
   for k, orbit in traces { parts.push(line(map.view, orbit.path, trace_color(k))) }
   for k, root in map.solver.roots.distinct {
-    parts.push(marker(map.view, root.at, "{k + 1}", "#fff", is_below: false))
+    parts.push(marker(spot(map.view, root.at), "{k + 1}", "#fff", is_below: false))
   }
 
   for k, orbit in traces {
-    parts.push(
-      marker(map.view, orbit.path[0], report.trace_name(k), trace_color(k), is_below: true)
-    )
+    start = spot(map.view, orbit.path[0])
+    parts.push(marker(start, report.trace_name(k), trace_color(k), is_below: true))
   }
 
   parts
 }
 
+const tick_style = Style { size: 11, color: faint_ink, anchor: :middle }
+
 // Labels the real axis below the map, and the imaginary one to its left.
 pub fn axes(view: View) -> List<Html> {
+  digits = report.digits_for(view.center, view.radius)
+  real_axis(view) + ticks(view.center.im, view.radius).map(im => {
+    z = Complex(0.0, im)
+    left_tick(spot(view, z).y, z.format(digits))
+  })
+}
+
+pub fn real_axis(view: View) -> List<Html> {
   var parts = List<Html>()
-  style = Style { size: 11, color: faint_ink, anchor: :middle }
   digits = report.digits_for(view.center, view.radius)
   for re in ticks(view.center.re, view.radius) {
     z = Complex(re, 0.0)
     x = spot(view, z).x.to_fixed(1)
-    label = svg.text(0, 17, z.format(digits), style)
+    label = svg.text(0, 17, z.format(digits), tick_style)
     parts.push(
       "<g transform='translate({x} {map_size})'><path d='M0 0v5' stroke='{faint_ink}'/>{label}</g>"
     )
   }
 
-  for im in ticks(view.center.im, view.radius) {
-    z = Complex(0.0, im)
-    y = spot(view, z).y.to_fixed(1)
-    name = z.format(digits)
-
-    // A long label is turned on its side, to fit between two maps.
-    label: Html = if name.size <= 5 {
-      svg.text(-8, 4, name, Style { ..style, anchor: :end })
-    } else {
-      "<g transform='rotate(-90)'>{svg.text(0, -9, name, style)}</g>"
-    }
-
-    parts.push(
-      "<g transform='translate(0 {y})'><path d='M0 0h-5' stroke='{faint_ink}'/>{label}</g>"
-    )
-  }
-
   parts
 }
 
+pub fn left_tick(y: F64, name: Str) -> Html {
+  // A long label is turned on its side, to fit between two maps.
+  label: Html = if name.size <= 5 {
+    svg.text(-8, 4, name, Style { ..tick_style, anchor: :end })
+  } else {
+    "<g transform='rotate(-90)'>{svg.text(0, -9, name, tick_style)}</g>"
+  }
+
+  "<g transform='translate(0 {y.to_fixed(1)})'><path d='M0 0h-5' stroke='{faint_ink}'/>{label}</g>"
+}
+
 // Returns a few round numbers that are within `radius` of `middle`.
-fn ticks(middle: F64, radius: F64) -> List<F64> {
+pub fn ticks(middle: F64, radius: F64) -> List<F64> {
   wanted = radius / 2.5
   power = F64(10).pow(wanted.log10().floor())
   spacing = power * ([1.0, 2.0, 5.0].first_where(factor => factor * power >= wanted) else 10.0)

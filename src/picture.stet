@@ -2,9 +2,11 @@
 import markup
 import ./basins { Basins }
 import ./complex { Complex }
+import ./graph { Graph }
 import ./orbit { Orbit }
 import ./overlay { map_size }
 import ./palette { Rgb, Shading }
+import ./plot
 import ./report
 import ./roots { Roots }
 import ./study { Study }
@@ -23,9 +25,10 @@ pub fn draw(study: Study) -> Text {
   page.append(root_legend(study.request.roots, width))
   page.height += 14
 
+  graph = if study.request.view.domain is :real_line { some(Graph(study.request)) } else { none }
   var tallest = 0
   for k, map in study.maps {
-    column = panel(map, study.request.starts)
+    column = panel(map, study.request.starts, graph)
     page.parts.push(column.at(k * (map_size + margin), page.height))
     tallest = max(tallest, column.height)
   }
@@ -87,16 +90,20 @@ fn shade_legend(shading: Shading) -> Block {
   block
 }
 
-fn panel(map: Basins, starts: [Complex]) -> Block {
+// A study of the real line has a graph, which takes the map's place.
+fn panel(map: Basins, starts: [Complex], graph: Graph?) -> Block {
   traces = starts.map(start => map.solver.follow(start))
   shading = Shading.fit(map.pixels)
   var block = Block {}
   title = svg.shortened(map.solver.method.title(), 48)
   block.parts.push(svg.text(0, block.new_line(26), title, Style { size: 18 }))
   block.height += 6
-  match map.view.domain {
-    :plane => block.append(plane(map, shading, traces))
-    :real_line => block.append(strip(map, shading))
+  if graph is some(shared) {
+    block.append(Block { parts: plot.draw(shared, map), height: map_size + 26 })
+    block.append(strip(map, shading))
+    block.append(plot.halfway_ticks(map.solver.roots, map.view))
+  } else {
+    block.append(plane(map, shading, traces))
   }
 
   block.append(shade_legend(shading))

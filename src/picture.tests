@@ -4,6 +4,7 @@ import ./formula { max_degree, parse, parse_fraction }
 import ./method { Method }
 import ./orbit { Doubt }
 import ./study { Request }
+import ./textbook { Textbook }
 import ./view { Domain, View }
 
 const side = 21
@@ -227,5 +228,94 @@ test "a strip has the middle row of a map, colored by a map's rules" {
     expect section.contains(">{shading.fewest} or fewer steps<") and not section.contains("'map'")
     expect painted(section, "strip", rows: 1)
       == row.map(pixel => palette.color(pixel.ending, shading.shade(pixel.steps)).hex())
+  }
+}
+
+// Reads the numbers of a path such as "M1 2L3 4" in pairs.
+fn pairs(outline: Str) -> List<(F64, F64)> {
+  outline.replace("L", "M").split('M').list()[1..].map(pair => {
+    [x, y] = pair.words().map(word => word.to_float() else panic("not a number")) else {
+      panic("not a point")
+    }
+
+    (x, y)
+  })
+}
+
+// Returns where each tick is along its axis, and the number that it's labeled with.
+fn read_ticks(section: Str, mark: Str, coordinate: Int) -> List<(F64, F64)> {
+  pieces = section.split_text("<g transform='translate(").filter(piece => piece.contains(mark))
+  pieces.map(piece => {
+    place = piece.cut(')').0.words().list()[coordinate].to_float() else panic("not a place")
+    (place, words(between(piece, "<text", "/text>")).to_float() else panic("not a label"))
+  })
+}
+
+// A panel's scales, as its outermost labels give them.
+data Scales { across: List<(F64, F64)>, down: List<(F64, F64)> }
+
+fn Scales.of(section: Str) -> Scales {
+  Scales { across: read_ticks(section, "M0 0v5", 0), down: read_ticks(section, "M0 0h-5", 1) }
+}
+
+fn place_of(ticks: [(F64, F64)], value: F64) -> F64 {
+  (first, last) = (ticks[0], ticks[ticks.size - 1])
+  first.0 + (value - first.1) / (last.1 - first.1) * (last.0 - first.0)
+}
+
+fn Scales.x(self, x: F64) -> F64 { place_of(@across, x) }
+
+fn Scales.y(self, value: F64) -> F64 { place_of(@down, value) }
+
+fn each_real_title() -> Text {
+  each("x^3 - 2x + 2", "-300 (x - 1)^2 (x + 2) x", "(x^2 + 1)(x^2 - 4)(x - 9) / 1e20")
+}
+
+test "by its labels, each panel's curve is the polynomial's, on one scale" {
+  title = each_real_title()
+  book = Textbook(parse(title))
+  drawn = sections(real_study(title, :real_line))[1..]
+  for section in drawn {
+    scales = Scales.of(section)
+    expect scales == Scales.of(drawn[0])
+    expect scales.x(-2.625).is_near(0.0, 0.2) and scales.x(2.625).is_near(480.0, 0.2)
+    expect pairs(between(section, "class='axis' d='", "H"))[0].1.is_near(scales.y(0.0), 0.2)
+
+    // The true curve passes each drawn point, and wherever it's in the panel, it's drawn.
+    points = pairs(between(section, "class='curve' d='", "'"))
+    true_y = List.filled_by(4821, k => {
+      scales.y(book.value(Complex((F64(k - 10) / 2400.0 - 1.0) * 2.625, 0.0)).re)
+    })
+
+    for (x, y) in points {
+      nearby = true_y[(10.0 * x).round().to_int_clamped()..][9..12]
+      expect 0.0 <= y <= 480.0
+      expect nearby.any(other => other < y + 0.5) and nearby.any(other => other > y - 0.5)
+    }
+
+    for x in 0..=480 {
+      expect points.any(point => point.0 == F64(x)) or not (1.0 < true_y[10 * x + 10] < 479.0)
+    }
+  }
+}
+
+test "a panel marks its real roots, and the points halfway between them that are in view" {
+  (title, marked, halfway) = each(
+    ("(x^2 + 1)(x + 2)(x - 1)^2 (x - 9)", "1 57.1; 4 331.4", "M194.3 0v9"),
+    ("(x + 4) x (x - 1)", "2 240.0; 3 331.4", "M57.1 0v9M285.7 0v9"),
+    ("x^2 + 1", "", ""),
+  )
+  for section in sections(real_study(title, :real_line))[1..] {
+    level = between(section, "class='axis' d='M0 ", "H")
+    rings = section.split_text("translate(").filter(piece => piece.contains("<circle"))
+    expect rings
+        .map(ring => {
+          "{words(between(ring, "<text", "/text>"))} {ring.cut_text(" {level})").0}"
+        })
+        .join("; ")
+      == marked
+
+    expect section.contains("class='halfway'") == (halfway != "")
+    expect halfway == "" or between(section, "class='halfway' d='", "'") == halfway
   }
 }
