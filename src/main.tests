@@ -657,3 +657,34 @@ test "20 stretches are all listed, and a 21st is counted" with scenarios {
     expect ran.stdout.ends_with("\n  20: root 20 in 0 steps\n{end}")
   })
 }
+
+test "with --real, odd polynomials, factors and views give a graph or a refusal" (
+  root: Pick,
+  lead: Pick,
+  damping: Pick,
+  center: Pick,
+  radius: Pick,
+  start: Pick,
+  power: Pick,
+  is_halley: Bool,
+) with scenarios {
+  numbers = ["0", "1", "-1", "2", "1/3", "-1e-50", "1e-9", "1e-100", "1e30", "-1e100"]
+  sizes = ["", "", "", "-r 1e-15", "-r 1", "-r 3", "-r 1e-13", "-r 1e-100", "-r 1e30", "-r 1e100"]
+  kind = if is_halley { "halley" } else { "newton" }
+  factor = ["1", "1", "1", "0.5", "2", "3", "8", "1e-100", "1e100", "1e-9"][damping]
+  scale = if lead == 0 { "1" } else { numbers[lead].replace("100", "90") }
+  polynomial = "({scale})(x^{power}+1)(x-({numbers[root]}))^2"
+  arguments = "-m {kind}:{factor} -c {numbers[center]} {sizes[radius]} -t {numbers[start]}"
+  with_tool(() => {
+    ran = run_command("{polynomial} --real {arguments} -s {1 + root % 3} --steps 60")
+    if ran.exit_code == 2 {
+      expect ran.stderr.contains("floating point")
+      return
+    }
+
+    expect ran.exit_code == 0
+    drawn = read_file("roots.svg") else panic("no picture was saved")
+    expect not drawn.contains("NaN") and not drawn.contains("inf")
+    expect drawn.contains("class='curve' d='M") and drawn.count("M0 0h-5") >= 2
+  })
+}

@@ -232,7 +232,7 @@ pub fn find_cycle(roots: Roots, method: Method, path: [Complex], landmark: Int) 
   cycle.detect(path, landmark, z => z - method.step(roots, z).size)
 }
 
-fn Solver.next(self, z: Complex) -> Complex { z - @method.step(@roots, z).size }
+pub fn Solver.next(self, z: Complex) -> Complex { z - @method.step(@roots, z).size }
 
 pub fn Solver.is_same_cycle(self, first: Cycle, second: Cycle) -> Bool {
   first.is_same(second, z => @next(z))

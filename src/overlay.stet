@@ -11,6 +11,7 @@ import ./view { View }
 pub const map_size = 480
 
 pub const extent = F64(map_size)
+pub const cycle_dashes = "3 4"
 const trace_colors: List<Text> = ["#fff36b", "#9ff9ff", "#ffc2e8"]
 
 pub fn trace_color(index: Int) -> Text { trace_colors[index % trace_colors.size] }
@@ -18,14 +19,14 @@ pub fn trace_color(index: Int) -> Text { trace_colors[index % trace_colors.size]
 // A place in the layout, from the map's top left. It may be far outside the map.
 pub data Spot { x: F64, y: F64 }
 
-Spot is vector
+pub Spot is vector
 
 pub fn spot(view: View, z: Complex) -> Spot {
   (across, down) = view.locate(z)
   Spot { x: across, y: down } * extent
 }
 
-fn Spot.is_on_map(self) -> Bool { 0.0 <= @x <= extent and 0.0 <= @y <= extent }
+pub fn Spot.is_on_map(self) -> Bool { 0.0 <= @x <= extent and 0.0 <= @y <= extent }
 
 pub fn Spot.coordinates(self) -> Text { "{@x.to_fixed(1)} {@y.to_fixed(1)}" }
 
@@ -52,35 +53,57 @@ fn slide(end: Spot, near: Spot, rise: F64) -> Spot {
   if x == end.x { end } else { Spot { x, y: near.y + rise * (x - near.x) } }
 }
 
-// Joins the points by a line with a dark edge, so that it shows on any color.
-fn line(view: View, points: [Complex], color: Str, dashes: Str = "none") -> Html {
-  var joins = "", dots = ""
-  for k, z in points {
-    here = spot(view, z)
-    if here.is_on_map() { dots += "M{here.coordinates()}h0" }
-    if k > 0 and clip(spot(view, points[k - 1]), here) is some((from, to)) {
-      joins += "M{from.coordinates()}L{to.coordinates()}"
-    }
-  }
+// The lines and dots of one path, as far as they're on the map.
+pub type Sketch { joins: Text, dots: Text }
 
+pub fn Sketch.new() -> Sketch { Sketch { joins: "", dots: "" } }
+
+pub fn Sketch.add_dot(edit self, at: Spot) {
+  if at.is_on_map() { @dots += "M{at.coordinates()}h0" }
+}
+
+pub fn Sketch.add_line(edit self, start: Spot, end: Spot) {
+  (from, to) = clip(start, end) else return
+  @joins += "M{from.coordinates()}L{to.coordinates()}"
+}
+
+// Gives it a dark edge, so that it shows on any color.
+pub fn Sketch.stroke(self, color: Str, dashes: Str = "none") -> Html {
   """
     <g fill='none' stroke-linecap='round'>
-    <path d='{joins}' stroke='{paper}' stroke-width='3.2' stroke-opacity='0.7'/>
-    <path d='{dots}' stroke='{paper}' stroke-width='7.5'/>
-    <path d='{joins}' stroke='{color}' stroke-width='1.4' stroke-dasharray='{dashes}'/>
-    <path d='{dots}' stroke='{color}' stroke-width='5'/>
+    <path d='{@joins}' stroke='{paper}' stroke-width='3.2' stroke-opacity='0.7'/>
+    <path d='{@dots}' stroke='{paper}' stroke-width='7.5'/>
+    <path d='{@joins}' stroke='{color}' stroke-width='1.4' stroke-dasharray='{dashes}'/>
+    <path d='{@dots}' stroke='{color}' stroke-width='5'/>
     </g>
 
     """
 }
 
+fn line(view: View, points: [Complex]) -> Sketch {
+  var sketch = Sketch()
+  for k, z in points {
+    sketch.add_dot(spot(view, z))
+    if k > 0 { sketch.add_line(spot(view, points[k - 1]), spot(view, z)) }
+  }
+
+  sketch
+}
+
 // Rings a point, and names it beside the ring so that its pixel stays in sight.
 pub fn marker(at: Spot, name: Str, color: Str, is_below: Bool) -> Html {
+  ring: Html = """
+    <circle r='6' fill='none' stroke-width='3.5'/><circle r='6' fill='none' stroke='{color}' stroke-width='1.5'/>
+    """
+  named(at, ring, name, color, is_below)
+}
+
+pub fn named(at: Spot, mark: Html, name: Str, color: Str, is_below: Bool) -> Html {
   if not at.is_on_map() { return "" }
 
   """
     <g transform='translate({at.coordinates()})' stroke='{paper}' stroke-linejoin='round'>
-    <circle r='6' fill='none' stroke-width='3.5'/><circle r='6' fill='none' stroke='{color}' stroke-width='1.5'/>
+    {mark}
     <text y='{if is_below { 21 } else { -11 }}' text-anchor='middle' font-size='14' font-weight='bold' fill='{color}' stroke-width='3' paint-order='stroke'>{name}</text>
     </g>
 
@@ -94,10 +117,13 @@ pub fn marks(map: Basins, traces: [Orbit]) -> List<Html> {
 
     // Going back over a single line would fill in its dashes.
     if lap.size > 2 { lap.push(trap.cycle.anchor) }
-    parts.push(line(map.view, lap, "#fff", dashes: "3 4"))
+    parts.push(line(map.view, lap).stroke("#fff", cycle_dashes))
   }
 
-  for k, orbit in traces { parts.push(line(map.view, orbit.path, trace_color(k))) }
+  for k, orbit in traces {
+    parts.push(line(map.view, orbit.path).stroke(trace_color(k)))
+  }
+
   for k, root in map.solver.roots.distinct {
     parts.push(marker(spot(map.view, root.at), "{k + 1}", "#fff", is_below: false))
   }

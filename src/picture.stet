@@ -99,7 +99,7 @@ fn panel(map: Basins, starts: [Complex], graph: Graph?) -> Block {
   block.parts.push(svg.text(0, block.new_line(26), title, Style { size: 18 }))
   block.height += 6
   if graph is some(shared) {
-    block.append(Block { parts: plot.draw(shared, map), height: map_size + 26 })
+    block.append(Block { parts: plot.draw(shared, map, traces), height: map_size + 26 })
     block.append(strip(map, shading))
     block.append(plot.halfway_ticks(map.solver.roots, map.view))
   } else {

@@ -1,14 +1,18 @@
-// What's drawn in the real line's panel: the graph, its axes and the real roots.
+// What's drawn in the real line's panel: the graph, its real roots, the traps and the traced steps.
 import markup
 import ./basins { Basins }
 import ./complex { Complex }
 import ./graph { Graph }
-import ./overlay { Spot, extent, map_size }
+import ./orbit { Orbit }
+import ./overlay { Sketch, Spot, extent, map_size, trace_color }
+import ./report
 import ./roots { Roots }
 import ./svg { Block, Style, faint_ink, ink }
 import ./view { View }
 
 const panel_color = "#22252d"
+const max_numbered = 5
+const number_char_width = 11.0
 
 fn down(graph: Graph, height: F64) -> F64 {
   extent * (graph.top - height) / (graph.top - graph.bottom)
@@ -18,14 +22,76 @@ fn on_axis(graph: Graph, view: View, z: Complex) -> Spot {
   Spot { x: overlay.spot(view, z).x, y: down(graph, 0.0) }
 }
 
-pub fn draw(graph: Graph, map: Basins) -> List<Html> {
-  var parts = axes(graph, map.view)
+pub fn draw(graph: Graph, map: Basins, traces: [Orbit]) -> List<Html> {
+  view = map.view
+  var parts = axes(graph, view)
   parts.push(curve(graph))
+  for trap in map.traps.first_items(report.max_listed_traps) {
+    var lap = map.solver.points(trap.cycle)
+    lap.push(map.solver.next(lap[lap.size - 1]))
+    parts.push(steps(graph, view, lap).stroke("#fff", overlay.cycle_dashes))
+  }
+
+  for k, orbit in traces {
+    parts.push(steps(graph, view, orbit.path).stroke(trace_color(k)))
+  }
+
   for k, root in map.solver.roots.distinct {
     if not root.is_real() { continue }
-    parts.push(
-      overlay.marker(on_axis(graph, map.view, root.at), "{k + 1}", "#fff", is_below: false)
-    )
+    parts.push(overlay.marker(on_axis(graph, view, root.at), "{k + 1}", "#fff", is_below: false))
+  }
+
+  parts + guess_numbers(graph, view, traces)
+}
+
+// Draws each step from its guess to the curve, and then straight to the next guess.
+fn steps(graph: Graph, view: View, path: [Complex]) -> Sketch {
+  var sketch = Sketch()
+  for k, guess in path {
+    foot = on_axis(graph, view, guess)
+    sketch.add_dot(foot)
+    next = on_axis(graph, view, path.get(k + 1) else break)
+
+    // The height may be infinite, so lines are cut at the top or bottom before it becomes a place.
+    height = graph.height(guess.re)
+    shown = height.clamp(graph.bottom, graph.top)
+    var turn = Spot { x: foot.x, y: down(graph, shown) }
+    sketch.add_line(foot, turn)
+    if shown == height {
+      sketch.add_dot(turn)
+    } else {
+      turn.x = next.x + (foot.x - next.x) * (shown / height)
+    }
+
+    // Going back over a single line would fill in its dashes.
+    if next != foot { sketch.add_line(turn, next) }
+  }
+
+  sketch
+}
+
+// Rings each start, and numbers the first guesses. Where two numbers would meet, the lower one
+// stays.
+fn guess_numbers(graph: Graph, view: View, traces: [Orbit]) -> List<Html> {
+  var parts = List<Html>(), taken = List<(F64, F64)>()
+  for n in 0..max_numbered {
+    for k, orbit in traces {
+      at = on_axis(graph, view, orbit.path.get(n) else continue)
+      if not at.is_on_map() { continue }
+
+      name = "{report.trace_name(k)}{n}"
+      reach = F64(name.size) * number_char_width / 2.0
+      has_room = taken.all(((left, right)) => right <= at.x - reach or at.x + reach <= left)
+      if has_room { taken.push((at.x - reach, at.x + reach)) }
+
+      if n == 0 {
+        parts.push(
+          overlay.marker(at, if has_room { name } else { "" }, trace_color(k), is_below: true)
+        )
+      } else if has_room {
+        parts.push(overlay.named(at, "", name, trace_color(k), is_below: true))
+      }
+    }
   }
 
   parts
