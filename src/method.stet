@@ -37,6 +37,8 @@ pub fn Method.title(self) -> Text {
 
 // z mustn't be a root. If the method divides by zero there, the step's size isn't finite.
 pub fn Method.step(self, roots: Roots, z: Complex) -> Step {
+  claim if roots.is_real and @damping.im == 0.0 and z.im == 0.0 { result.size.im == 0.0 }
+
   var slope = Complex(F64(roots.degree), 0.0)  // p'/p
   var curve = complex.zero                     // p''/p'
   var curve_fall = complex.zero                // -(p''/p')'

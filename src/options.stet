@@ -89,6 +89,8 @@ pub fn Options.request(self) -> Request {
 }
 
 fn read_method(text: Str, domain: Domain) -> Method {
+  claim if succeeds and domain is :real_line { result.damping.im == 0.0 }
+
   (name, factor) = text.cut(':')
   kind = Kind.from_name(name.lower_ascii()) else fail Mistake {
     message: "--method must be newton or halley, with a factor to damp it, as in newton:0.5",
@@ -112,6 +114,8 @@ fn read_radius(text: Str) -> Fraction {
 }
 
 fn read_number(what: Str, text: Str, domain: Domain) -> Complex {
+  claim if succeeds and domain is :real_line { result.im == 0.0 }
+
   read_fraction(what, text, domain).rounded()
 }
 

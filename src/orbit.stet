@@ -228,6 +228,30 @@ pub proof fn more_steps(hasty: Solver, patient: Solver, start: Complex) {
   course.ending_stays(hasty.course(start), 0, hasty.max_steps, patient.max_steps)
 }
 
+// With a real polynomial and damping factor, every guess that follows a real one is real.
+pub proof fn stays_real(solver: Solver, start: Complex) {
+  require solver.roots.is_real, solver.method.damping.im == 0.0, start.im == 0.0
+
+  claim if solver.follow(start) returns orbit {
+    every k in 0..orbit.path.size { orbit.path[k].im == 0.0 }
+  }
+
+  orbit = solver.follow(start)
+  prove every k in 0..orbit.path.size { orbit.path[k].im == 0.0 } by {
+    is_real_at(solver, start, orbit.path, k)
+  }
+}
+
+proof fn is_real_at(solver: Solver, start: Complex, path: [Complex], k: Int) {
+  require solver.roots.is_real, solver.method.damping.im == 0.0, start.im == 0.0
+  require solver.takes(start, path), 0 <= k < path.size
+  decreases k
+
+  claim path[k].im == 0.0
+
+  if k > 0 { is_real_at(solver, start, path, k - 1) }
+}
+
 pub fn find_cycle(roots: Roots, method: Method, path: [Complex], landmark: Int) -> Cycle? {
   cycle.detect(path, landmark, z => z - method.step(roots, z).size)
 }

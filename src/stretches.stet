@@ -26,17 +26,18 @@ spec fn Stretch.is_true_of(self, pixel: Pixel) -> Bool {
   }
 }
 
+// What it says is true of every guess in it, and some guess took its fewest steps and its most.
+spec fn Stretch.describes(self, pixels: [Pixel]) -> Bool {
+  0 <= @first <= @last < pixels.size
+    and (every k in @first..=@last { @is_true_of(pixels[k]) })
+    and (any k in @first..=@last { pixels[k].steps == @fewest })
+    and (any k in @first..=@last { pixels[k].steps == @most })
+}
+
 pub fn find(pixels: [Pixel]) -> List<Stretch> {
   // Every guess is in exactly one stretch.
   claim every k in 0..pixels.size { result.count(run => run.first <= k <= run.last) == 1 }
-
-  // What a stretch says is true of every guess in it, and some guess took its fewest and its most.
-  claim every run in result {
-    0 <= run.first <= run.last < pixels.size
-      and (every k in run.first..=run.last { run.is_true_of(pixels[k]) })
-      and (any k in run.first..=run.last { pixels[k].steps == run.fewest })
-      and (any k in run.first..=run.last { pixels[k].steps == run.most })
-  }
+  claim every run in result { run.describes(pixels) }
 
   // They go from left to right, and each is a whole run.
   claim every k in 1..result.size {
@@ -45,6 +46,15 @@ pub fn find(pixels: [Pixel]) -> List<Stretch> {
 
   var found = List<Stretch>(), first = 0
   while first < pixels.size {
+    invariant every k in 0..pixels.size {
+      found.count(run => run.first <= k <= run.last) == if k < first { 1 } else { 0 }
+    }
+
+    invariant if found.last() is some(before) {
+      before.last + 1 == first
+        and (first >= pixels.size or fate_of(pixels[first].ending) != before.fate)
+    }
+
     run = starting_at(pixels, first)
     found.push(run)
     first = run.last + 1
@@ -54,6 +64,10 @@ pub fn find(pixels: [Pixel]) -> List<Stretch> {
 }
 
 fn starting_at(pixels: [Pixel], first: Int) -> Stretch {
+  claim result.describes(pixels)
+  claim result.first == first and result.fate == fate_of(pixels[first].ending)
+  claim result.last + 1 == pixels.size or fate_of(pixels[result.last + 1].ending) != result.fate
+
   Pixel { ending, steps } = pixels[first]
   var run = Stretch { first, last: first, fate: fate_of(ending), fewest: steps, most: steps }
   while pixels.get(run.last + 1) is some(next) and fate_of(next.ending) == run.fate {
