@@ -12,3 +12,11 @@ for k in $(seq 64); do grep -qx "  root $k = $k" report; done
 "$PROGRAM" "z^2 - 1" -m newton:1e-9 --size 8 --steps 100000 --trace 2 > report
 grep -q 'out of steps  *64 ' report
 grep -q 'still undecided after 100,\?000 steps' report
+
+"$PROGRAM" "$wilkinson" --real --size 2048 --trace 0.5 > report
+[ "$(grep -c 'total  *2,048 ' report)" = 3 ]
+[ "$(grep -c "class='curve' d='M" roots.svg)" = 3 ]
+
+"$PROGRAM" "1e299 (x^64 - 1)" --real -m newton:1e-9 -c 1e99 -r 1e90 -s 8 --steps 100000 -t 1e99 > report
+grep -q 'e+98 to .*e+99: out of steps' report
+grep -q '>1e+6635<' roots.svg

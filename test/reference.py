@@ -12,10 +12,12 @@ import tempfile
 import xml.etree.ElementTree as xml
 from collections import Counter, namedtuple
 from decimal import Decimal, getcontext
+from itertools import groupby
 from multiprocessing import Pool
 
 SVG = "{http://www.w3.org/2000/svg}"
 SIDE = 17  # An odd number puts pixels on both axes, as well as on the diagonals.
+LINE_SIDE = 129
 NUDGE = Decimal("1e-14")
 ZERO = (Decimal(0), Decimal(0))
 
@@ -41,6 +43,14 @@ CASES = [  # Each has coefficients from the highest power down, methods, a step 
     ([1, 1, 1, 1, 1, 1], [("halley", 1)], 120),
     # Every guess is on a cycle, of period 2 and then 4.
     ([1, -1j], [("newton", 2), ("halley", 1 + 1j)], 40),
+]
+LINE_CASES = [  # These are run with --real.
+    ([1, -2, -11, 12], REAL, 500),
+    ([1, 0, -2, 2], REAL, 500),                # has a trap, and two roots that aren't real
+    ([-1, 0, 3, -2], REAL, 20),                # has a double root, and runs out of steps
+    ([1, 0, -5, 0, 4, 0], REAL, 500),          # has over 20 stretches
+    ([1, 0, 0, 1, 1], REAL, 500),              # has no real root
+    ([1, 0, -1], [("newton", 2), ("newton", 5)], 70),
 ]
 
 # `end` is "root", "cycle", "overflow" or "open". A cycle's path has gone around it at least once.
@@ -162,14 +172,16 @@ class Map:
         return any(abs(a - b) > 1e-6 * abs(a) for a, b in zip(orbit.path[: self.limit + 1], shaken.path))
 
 
-def check_gray(truth, start, look):
+def check_gray(truth, start, look, is_line):
     """Checks that a gray pixel has the right kind of gray, and returns its orbit."""
     orbit = truth.orbit(start)
     arrival = truth.arrival(orbit)
     if arrival and arrival[1] <= truth.limit:
         # A guess that converges may only be gray if its last digits decide its path.
         nudged = truth.orbit(start, NUDGE)
-        assert len(nudged.path) != len(orbit.path), "it converges"
+        # On the real line it may wander until they've moved it by nearly 1%, and still take as many steps.
+        is_moved = is_line and any(abs(a - b) > 0.004 * abs(a) for a, b in zip(orbit.path, nudged.path))
+        assert len(nudged.path) != len(orbit.path) or is_moved, "it converges"
         # One that lands right on a root that doesn't attract may be left beside it, out of steps.
         assert look == "lost to rounding" or (look == "out of steps" and nudged.end != "root"), "it converges"
     if look == "cycles":
@@ -185,14 +197,14 @@ def check_gray(truth, start, look):
     return orbit
 
 
-def read_pixels(drawn_map):
+def read_pixels(drawn_map, width, height):
     pixels = {}
     for path in drawn_map:
         for x, y, length in re.findall(r"M(\d+) (\d+)h(\d+)v1H\1z", path.get("d")):
             for column in range(int(x), int(x) + int(length)):
                 assert (column, int(y)) not in pixels, "a pixel is drawn twice"
                 pixels[column, int(y)] = path.get("fill")
-    assert set(pixels) == {(x, y) for x in range(SIDE) for y in range(SIDE)}
+    assert set(pixels) == {(x, y) for x in range(width) for y in range(height)}
     return pixels
 
 
@@ -209,11 +221,11 @@ def shade(steps, fewest, most):
     return min(max(round(23 * math.log(max(steps, 1) / fewest) / math.log(most / fewest)), 0), 23)
 
 
-def check_table(table, root_count, seen, laps):
+def check_table(table, root_count, total, seen, laps):
     counts = [int(n) for n in re.findall(r"^  \w.*? (\d+) +\S+%$", table, re.MULTILINE)]
     doubts = ["ran away", "out of steps", "lost to rounding"]
     undecided = sum(seen[doubt] for doubt in doubts)
-    assert counts == [seen[k] for k in range(root_count)] + [seen["cycles"], undecided, SIDE * SIDE]
+    assert counts == [seen[k] for k in range(root_count)] + [seen["cycles"], undecided, total]
 
     details = [(label, int(n)) for label, n in re.findall(r"^    (\w.*?) +(\d+) +\S+%$", table, re.MULTILINE)]
     assert [row for row in details if row[0] in doubts] == [(d, seen[d]) for d in doubts if seen[d]]
@@ -234,12 +246,37 @@ def visits(lap, points):
     )
 
 
-def check(coefficients, methods, limit, digits=55):
+def check_line(table, roots, fates):
+    """Checks what --real adds to a table. Each fate has a guess, its ending and any steps to a root."""
+    not_real = [int(k) - 1 for k in re.findall(r"root (\d+) \(not real\)  ", table)]
+    assert not_real == [k for k, at in enumerate(roots) if at.imag]
+
+    nearest = lambda x: min(abs(x - at) for at in roots if not at.imag)
+    strays = sum(abs(x - roots[end]) > nearest(x) for x, end, steps in fates if steps is not None)
+    head, listed = table.split("% of guesses reach a root that isn't their nearest.")
+    assert head.endswith(f" {100 * strays / len(fates):.1f}")
+
+    runs = [list(run) for _, run in groupby(fates, lambda fate: fate[1])]
+    lines = []
+    for run in sorted(sorted(runs, key=lambda run: -len(run))[:20]):
+        guesses, (end, *_), steps = zip(*run)
+        if steps[0] is not None:
+            counts = " to ".join(map(str, sorted({min(steps), max(steps)})))
+            end = f"root {end + 1} in {counts} {'step' if counts == '1' else 'steps'}"
+        lines.append(" to ".join(f"{x:.6g}" for x in sorted({guesses[0], guesses[-1]})) + f": {end}")
+    if len(runs) > 20:
+        lines.append(f"and {len(runs) - 20} other {'stretch' if len(runs) == 21 else 'stretches'}")
+    assert listed.strip().split("\n  ") == lines, lines
+
+
+def check(coefficients, methods, limit, digits=55, is_line=False):
     """Checks one picture, and returns how many pixels of each kind it has."""
     getcontext().prec = digits
     formula = " + ".join(f"{typed(c)}z^{k}" for k, c in enumerate(reversed(coefficients)))
-    # This radius makes every guess a multiple of 1/4, which both kinds of number hold exactly.
-    command = [os.environ["PROGRAM"], formula, "-s", str(SIDE), "-c", "0", "-r", f"{SIDE}/8"]
+    # Every guess is a multiple of 1/4 or 1/16, which both kinds of number hold exactly.
+    width, height, parts = (LINE_SIDE, 1, 16) if is_line else (SIDE, SIDE, 4)
+    command = [os.environ["PROGRAM"], formula, "-s", str(width), "-c", "0", "-r", f"{width}/{2 * parts}"]
+    command += ["--real"] if is_line else []
     command += [f"--steps={limit}"] + [f"--method={kind}:{typed(damping)}" for kind, damping in methods]
     with tempfile.TemporaryDirectory(dir=".") as folder:
         report = subprocess.run(command, cwd=folder, check=True, capture_output=True, encoding="utf-8").stdout
@@ -253,22 +290,25 @@ def check(coefficients, methods, limit, digits=55):
     colors, meanings, kinds = {}, {}, Counter()
     for (kind, damping), drawn_map, table, scale in zip(methods, maps, tables, scales):
         truth = Map(coefficients, roots, kind, damping, limit)
-        seen, laps = Counter(), []
+        seen, laps, fates = Counter(), [], []
         try:
-            for (x, y), color in read_pixels(drawn_map).items():
-                start = (Decimal(x - SIDE // 2) / 4, Decimal(SIDE // 2 - y) / 4)
+            for (x, y), color in sorted(read_pixels(drawn_map, width, height).items()):
+                start = (Decimal(x - width // 2) / parts, Decimal(height // 2 - y) / parts)
                 where = f"{complex(*start)} is {color}"
                 if look := gray_look(color):
-                    orbit = check_gray(truth, start, look)
+                    orbit = check_gray(truth, start, look, is_line)
                     seen[look] += 1
                     if look == "cycles":
                         laps.append(orbit.path[-orbit.period :])
+                        look = f"cycle of period {orbit.period}"
+                    fates.append((float(start[0]), look, None))
                     continue
                 arrival = truth.arrival(truth.orbit(start))
                 assert arrival, "it never converges"
                 root, steps = arrival
                 assert steps <= limit, "it takes too many steps"
                 seen[root] += 1
+                fates.append((float(start[0]), root, steps))
 
                 # A color stands for one root and one shade of the scale, in every map.
                 meaning = (root, shade(steps, *map(int, scale)))
@@ -276,7 +316,9 @@ def check(coefficients, methods, limit, digits=55):
                 assert colors.setdefault(meaning, color) == color, "that meaning has another color"
 
             where = table
-            check_table(table, len(roots), seen, laps)
+            check_table(table, len(roots), width * height, seen, laps)
+            if is_line:
+                check_line(table, roots, fates)
         except AssertionError as error:
             raise AssertionError(f"{formula} by {kind}:{damping}: {where}, but {error}") from error
         kinds += seen
@@ -285,5 +327,6 @@ def check(coefficients, methods, limit, digits=55):
 
 if __name__ == "__main__":
     with Pool(4) as pool:
-        met = sum(pool.starmap(check, CASES, chunksize=1), Counter())
-    assert all(met[kind] >= 100 for kind in [0, "cycles", "ran away", "out of steps", "lost to rounding"]), met
+        for cases in CASES, [(*case, 55, True) for case in LINE_CASES]:
+            met = sum(pool.starmap(check, cases, chunksize=1), Counter())
+            assert all(met[kind] >= 100 for kind in [0, "cycles", "ran away", "out of steps", "lost to rounding"]), met
