@@ -34,16 +34,41 @@ that's stopped by `--steps` has only run away if it's far out, and its method pu
 farther out. With damping factor a (1 if undamped) and degree n, counting repeated roots, that means
 |1 - a/n| > 1 for Newton, and |1 - 2a/(n + 1)| > 1 for Halley.
 
+## The real line
+`--real` studies only real guesses: `--size` of them, from center - radius to center + radius. The
+coefficients, the center, the traced starts and the damping factors then have to be real.
+
+    out/which-root-wins "x^3 - 2x^2 - 11x + 12" --real -m newton -s 11 -c 0 -r 5.5 -t 2.5
+
+Only real roots count as nearest, and the report says which starts reach which root:
+
+    9.1% of guesses reach a root that isn't their nearest.
+    -5 to -2: root 1 in 0 to 5 steps
+    -1: root 3 in 1 step
+    0 to 2: root 2 in 0 to 4 steps
+    3 to 5: root 3 in 0 to 6 steps
+
+Each line is a stretch of neighboring guesses that end alike. It says nothing of the starts between
+those guesses, so a larger `--size` may find more stretches. The 20 longest are listed.
+
+The polynomial's graph takes the place of each map, above a strip that has a column for each guess,
+colored as a pixel is. Ticks under the strip are halfway between neighboring real roots. A trace goes
+from each guess to the curve, and then straight to the next guess, which for undamped Newton is along
+the tangent. Trace A's first guesses are numbered A0, A1 and so on, and cycles are dashed.
+
 ## Limits
 - A guess that drifts too slowly to see is said to circle forever. Every guess of `z^2 - 1` is under
   `newton:1.9999999999`, though its roots attract. So is 1 + 1e-15 on `z^3 - 5z`, beside a cycle that
   repels.
 - Past 16 roots, some colors look alike. No color is shared, but roots 2 and 18 have shades within 5
   of 255 in each of red, green and blue.
+- The graph's scale fits the tallest bend in view. To see a far smaller one, zoom in with `--center`
+  and `--radius`.
 
 ## What's proved
 The proofs are about the program's floating-point steps, in runs that finish. They begin once the
-formula is read and its roots are found, and stop at the pixels' colors and the rows of counts.
+formula is read and its roots are found, and stop at the pixels' colors, the rows of counts and the
+stretches. What they say of a map and its pixels holds for a strip and its columns too.
 
 **Maps and counts**
 - Map k is of the k-th method asked for, with the step limit and the size asked for. All the maps use
@@ -78,6 +103,14 @@ formula is read and its roots are found, and stop at the pixels' colors and the 
   method pushes distant guesses out, a guess that settles with more steps is never a runaway with
   fewer.
 
+**The real line**
+- With `--real`, every column's guess, traced start and damping factor is real. If the polynomial was
+  found to be real, so is every guess that follows them.
+- Every guess is in exactly one stretch. The stretches go from left to right, and two neighbors never
+  end alike.
+- Each guess of a stretch has its root, its period or its reason, and the stretch's fewest and most
+  steps are those of its guesses. Choosing the 20 to list, and writing their lines, is only tested.
+
 ## What's checked on every run
 - That the roots found are apart. If they aren't, the polynomial is refused.
 
@@ -90,6 +123,10 @@ formula is read and its roots are found, and stop at the pixels' colors and the 
   never converges. Drawn steps are compared with the same steps in exact arithmetic.
 - That the search for a cycle finds one, and its shortest period. Telling cycles apart, and whether
   a guess is far out.
+- Which roots are real, that a real guess never reaches another, and which real root is nearest.
+- That a strip has the same guesses as the middle row of a map, and so the same endings.
+- The graph and its scale, and that each drawn step starts on the curve and aims at the next guess.
+  src/picture.tests and src/plot.tests read them back, and compare them with the polynomial's values.
 - That a root's shades look like one hue.
 - Writing the report and the SVG. src/picture.tests reads the picture back, and checks its pixels,
   swatches, scales, tables and marks against each other and against the maps.
@@ -97,5 +134,6 @@ formula is read and its roots are found, and stop at the pixels' colors and the 
 
 test/reference.py compares saved pictures with the textbook methods, run with 55 digits or more, for
 real and complex coefficients and damping. It checks each pixel's root and shade, or its kind of gray.
+It checks strips in the same way, and the report's stretches with them.
 
 NOTES.md has the finer rules, and the limits on input.

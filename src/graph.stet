@@ -77,8 +77,7 @@ fn leading_coefficient(polynomial: Polynomial) -> F64 {
   numerator.divide_to_float(polynomial.denominator) else panic("it has at most 300 digits")
 }
 
-// A point that's less than a sample's width from the real line shapes the curve as if it were on
-// it.
+// A point that's very near the real line shapes the curve as if it were on it.
 fn offsets_in_view(points: [Complex], center: F64, radius: F64) -> List<F64> {
   points
     .filter(z => (z.re - center).abs() <= radius and z.im.abs() < radius / F64(intervals))

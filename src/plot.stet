@@ -70,8 +70,7 @@ fn steps(graph: Graph, view: View, path: [Complex]) -> Sketch {
   sketch
 }
 
-// Rings each start, and numbers the first guesses. Where two numbers would meet, the lower one
-// stays.
+// Rings each start, and numbers the first guesses. If two numbers would meet, the lower stays.
 fn guess_numbers(graph: Graph, view: View, traces: [Orbit]) -> List<Html> {
   var parts = List<Html>(), taken = List<(F64, F64)>()
   for n in 0..max_numbered {

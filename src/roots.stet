@@ -27,8 +27,8 @@ pub table Refusal | message: Str {
 // As a share of the roots' size. It leaves some 100,000 floats between any two roots.
 const min_gap = 1e-10
 
-// This is exact for a real polynomial. Any other root's conjugate is a root too, and `find` has
-// made sure that the two are over `min_gap` apart.
+// This is exact for a real polynomial. If a root isn't real, its conjugate is a root too, and
+// `find` has made sure that the two are over `min_gap` apart.
 pub fn Zero.is_real(self) -> Bool { @at.im.abs() <= min_gap / 4.0 * @at.abs() }
 
 pub fn find(whole: Polynomial) -> Roots {
