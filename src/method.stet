@@ -37,8 +37,6 @@ pub fn Method.title(self) -> Text {
 
 // z mustn't be a root. If the method divides by zero there, the step's size isn't finite.
 pub fn Method.step(self, roots: Roots, z: Complex) -> Step {
-  claim if roots.is_real and @damping.im == 0.0 and z.im == 0.0 { result.size.im == 0.0 }
-
   var slope = Complex(F64(roots.degree), 0.0)  // p'/p
   var curve = complex.zero                     // p''/p'
   var curve_fall = complex.zero                // -(p''/p')'
@@ -88,6 +86,12 @@ pub fn Method.step(self, roots: Roots, z: Complex) -> Step {
     stretch: (complex.one + divisor_rise * undamped * size).abs(),
     blur: (size.abs_squared() * cancellation * crowding).sqrt(),
   }
+}
+
+pub proof fn step_is_real(method: Method, roots: Roots, z: Complex) {
+  require roots.is_real, method.damping.im == 0.0, z.im == 0.0
+
+  claim method.step(roots, z).size.im == 0.0
 }
 
 // Newton's method divides by the slope, and Halley's multiplies by it.

@@ -249,7 +249,17 @@ proof fn is_real_at(solver: Solver, start: Complex, path: [Complex], k: Int) {
 
   claim path[k].im == 0.0
 
-  if k > 0 { is_real_at(solver, start, path, k - 1) }
+  if k > 0 {
+    is_real_at(solver, start, path, k - 1)
+    method.step_is_real(solver.method, solver.roots, path[k - 1])
+    difference_is_real(path[k - 1], solver.method.step(solver.roots, path[k - 1]).size, path[k])
+  }
+}
+
+proof fn difference_is_real(z: Complex, step: Complex, next: Complex) {
+  require z.im == 0.0, step.im == 0.0, identical(next, z - step)
+
+  claim next.im == 0.0
 }
 
 pub fn find_cycle(roots: Roots, method: Method, path: [Complex], landmark: Int) -> Cycle? {
