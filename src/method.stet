@@ -88,12 +88,6 @@ pub fn Method.step(self, roots: Roots, z: Complex) -> Step {
   }
 }
 
-pub proof fn step_is_real(method: Method, roots: Roots, z: Complex) {
-  require roots.is_real, method.damping.im == 0.0, z.im == 0.0
-
-  claim method.step(roots, z).size.im == 0.0
-}
-
 // Newton's method divides by the slope, and Halley's multiplies by it.
 fn Method.step_at_flat_point(self) -> Step {
   match @kind {

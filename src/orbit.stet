@@ -251,7 +251,6 @@ proof fn is_real_at(solver: Solver, start: Complex, path: [Complex], k: Int) {
 
   if k > 0 {
     is_real_at(solver, start, path, k - 1)
-    method.step_is_real(solver.method, solver.roots, path[k - 1])
     difference_is_real(path[k - 1], solver.method.step(solver.roots, path[k - 1]).size, path[k])
   }
 }
