@@ -1,7 +1,11 @@
 # Notes
 
 ## Open questions
-None.
+1. With `--tolerance`, a student's program also stops on a guess that never converges, such as any
+   real one on `x^2 + 0.0001`. Rule 1 keeps a root's color from it, so it ends as it does without the
+   option. Should a trace also say where the student's program would have stopped?
+2. A short step may come far from any root, as Halley's do where the graph is nearly flat. It's counted
+   for the root that the guess goes on to, so that trace ends far from its root. Should it say so?
 
 ## Rules that must always hold
 1. A pixel that never converges is never given a root's color.
@@ -15,14 +19,17 @@ None.
    real polynomial and damping factor, it never reaches a root that isn't real.
 8. Every guess is in exactly one stretch, and a stretch's line is true of every guess in it.
 9. Each drawn step starts on the curve and aims at the guess that the method takes next.
+10. Without `--tolerance`, no report or picture depends on the rules for it below.
+11. A looser tolerance never makes a guess take more steps to its root.
 
 ## Other rules
 - Coefficients are exact, so `z^2 - 0.2z + 0.01` has one double root, and roots that are only close
   stay two. `1/2z` means `z/2`.
 - Roots are numbered from left to right, and then from bottom to top. Two are in one column if their
   real parts differ by no more than a float's last digit at the roots' size.
-- A guess has reached a root when it's within 1e-8 of it, and so close that it can't leave. That
-  distance grows with a root larger than 1, and shrinks when another root is nearer than that size.
+- Without `--tolerance`, a guess has reached a root when it's within 1e-8 of it, and so close that it
+  can't leave. That distance grows with a root larger than 1, and shrinks when another root is nearer
+  than that size.
 - A root that doesn't attract a method, as with `newton:2.5`, is marked so. It only gets a guess that
   starts exactly on it, so a float has to hold it. A start on a root such as 0.1 is lost to rounding.
   A guess that lands on one later is undecided, as 5 is on `z^2 - 1` under `newton:2.5`.
@@ -70,6 +77,19 @@ None.
   zero or passes 1e140 has no next guess, and isn't drawn.
 - Trace A's first five guesses are numbered A0 to A4. A number is left out if it would cover another,
   and the starts are numbered first.
+
+### With `--tolerance T`
+- A guess reaches its root at its first short step, which is counted, and gives a trace's last guess.
+  If that step would come after those that `--steps` allows, the guess is out of steps.
+- A step is short if the distance from its guess to the next is under T, or under 1e-14 of its guess's
+  size. Rounding doesn't make a step of exactly T short, since one within 1e-12 of T's size is a tie.
+- A guess that's right on a root, or within 1e-150 of it, takes a step of 0.
+- A guess's root is the one that it converges to, which needn't be the nearest at its short step. To
+  find it, the guess is followed until it's so close to a root that it can't leave. After a short step,
+  that may go on past `--steps`, to 100,000 steps in all.
+- A guess that isn't found to converge ends as it does without `--tolerance`, whatever short steps it
+  takes. The rules above on rounding, and on roots that don't attract, still apply.
+- T is from 1e-12 to 0.1, exactly as it was typed. The setting ends with it, written as the radius is.
 
 ### Limits
 SPEC.md gives none. Input beyond these is refused with a message.
