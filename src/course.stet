@@ -7,7 +7,7 @@ import ./orbit { Ending, StepLimit }
 import ./roots { Roots }
 
 // All that a method does from one start, with no step limit. Below, n counts the steps taken.
-pub spec data Course { roots: Roots, method: Method, start: Complex }
+pub spec data Course { roots: Roots, method: Method, start: Complex, has_tolerance: Bool }
 
 pub spec fn Course.guess(self, n: Int) -> Complex {
   if n <= 0 { @start } else { @guess(n - 1) - @method.step(@roots, @guess(n - 1)).size }
@@ -42,12 +42,13 @@ pub spec fn Course.error(self, n: Int) -> F64 {
 }
 
 // It's within 1e-8 of a root, and so close that it can't leave, even allowing for its error and the
-// root's.
+// root's. With a tolerance it needn't be within 1e-8, so long as its error hasn't passed 1%.
 pub spec fn Course.has_arrived(self, n: Int) -> Bool {
   root = @nearest(n)
   size = @nearest_point(n).abs()
   radius = @method.safe_radius(@roots, root)
-  @distance(n) <= max(1e-8 * min(max(size, 1.0), @roots.gap(root)), 1e-12 * size)
+  is_near = @distance(n) <= max(1e-8 * min(max(size, 1.0), @roots.gap(root)), 1e-12 * size)
+  (is_near or (@has_tolerance and @error(n) <= 0.01 * (@distance(n) + @roots.gap(root))))
     and @distance(n) <= radius
     and @error(n) <= radius - @distance(n)
     and (@roots.distinct.get(root)?.is_exact == true or 4.0 * F64.epsilon() * size < radius)

@@ -7,6 +7,9 @@ import ./roots { Roots }
 
 pub type StepLimit = Int where 1 <= it <= 100_000
 
+// A student's program stops at the first step that's shorter than this.
+pub type Tolerance = F64 where 1e-12 <= it <= 0.1
+
 pub table Doubt | label: Str {
   ran_away      | "ran away"
   out_of_steps  | "out of steps"
@@ -19,12 +22,13 @@ pub type Ending = root(Int) | cycle(Cycle) | undecided(Doubt)
 // The path holds the start, and then the guess after each step. It goes around a cycle once.
 pub data Orbit { path: List<Complex>, ending: Ending }
 
-data Target { gap: F64, tolerance: F64, safe_radius: F64 }
+data Target { gap: F64, nearness: F64, safe_radius: F64 }
 
 pub type Solver {
   pub readonly roots: Roots,
   pub readonly method: Method,
   pub readonly max_steps: StepLimit,
+  pub readonly tolerance: Tolerance?,
   targets: List<Target>,
   pushes_out: Bool,
 }
@@ -33,7 +37,7 @@ pub type Solver {
   claim every k in 0..@targets.size {
     identical(@targets[k].safe_radius, @method.safe_radius(@roots, k))
       and identical(@targets[k].gap, @roots.gap(k))
-      and identical(@targets[k].tolerance, tolerance(@roots, k))
+      and identical(@targets[k].nearness, nearness(@roots, k))
   }
 
 // A guess is lost when rounding may have moved it by this share of the distances around it.
@@ -45,24 +49,45 @@ const noise_share = 4.0 * F64.epsilon()
 const runaway_factor = 1000.0
 const overflow_size = 1e140
 
-pub fn Solver.new(roots: Roots, method: Method, max_steps: StepLimit) -> Solver {
+// A step that's under this share of its guess's size is short, since floats hold little more.
+const always_short_share = 1e-14
+
+// Rounding may leave a step of exactly the tolerance a little shorter, so it's scaled up by this.
+const tie_factor = 1.0 + 1e-12
+
+// Any closer to a root, and working out a step would overflow.
+const on_root_distance = 1e-150
+
+pub fn Solver.new(
+  roots: Roots,
+  method: Method,
+  max_steps: StepLimit,
+  tolerance: Tolerance? = none,
+) -> Solver {
   claim identical(result.roots, roots) and identical(result.method, method)
-  claim result.max_steps == max_steps
+  claim result.max_steps == max_steps and identical(result.tolerance, tolerance)
 
   targets = List.filled_by(roots.distinct.size, k => {
     Target {
       gap: roots.gap(k),
-      tolerance: tolerance(roots, k),
+      nearness: nearness(roots, k),
       safe_radius: method.safe_radius(roots, k),
     }
   })
 
-  Solver { roots, method, max_steps, targets, pushes_out: method.pushes_out(roots.degree) }
+  Solver {
+    roots,
+    method,
+    max_steps,
+    tolerance,
+    targets,
+    pushes_out: method.pushes_out(roots.degree),
+  }
 }
 
 // Returns how close a guess has to come to a root. That's 8 digits of it, or of the gap if another
 // root is close by, but never more digits than a float can be relied on for.
-fn tolerance(roots: Roots, root: Int) -> F64 {
+fn nearness(roots: Roots, root: Int) -> F64 {
   size = roots.distinct[root].at.abs()
   max(1e-8 * min(max(size, 1.0), roots.gap(root)), 1e-12 * size)
 }
@@ -75,10 +100,42 @@ pub spec fn Solver.takes(self, start: Complex, path: [Complex]) -> Bool {
 }
 
 pub spec fn Solver.course(self, start: Complex) -> Course {
-  Course { roots: @roots, method: @method, start }
+  Course { roots: @roots, method: @method, start, has_tolerance: @tolerance is not none }
 }
 
 pub fn Solver.follow(self, start: Complex) -> Orbit {
+  orbit = @settle(start)
+  tolerance = @tolerance else return orbit
+
+  // A guess may take a short step and never converge, so that alone doesn't give it a root.
+  :root(root) = orbit.ending else return orbit
+  @stop_at_short_step(start, root, tolerance)
+}
+
+// Follows a guess that's known to converge to `root`, as far as a student's program would.
+fn Solver.stop_at_short_step(self, start: Complex, root: Int, tolerance: Tolerance) -> Orbit {
+  var path: List<Complex> = [start]
+  while path.size <= @max_steps {
+    z = path[path.size - 1]
+    next = if @is_on_root(z) { z } else { @next(z) }
+    path.push(next)
+    if is_short(z, next, tolerance) { return Orbit { path, ending: :root(root) } }
+  }
+
+  Orbit { path, ending: :undecided(:out_of_steps) }
+}
+
+fn Solver.is_on_root(self, z: Complex) -> Bool {
+  z.distance(@roots.distinct[@roots.nearest(z)].at) <= on_root_distance
+}
+
+fn is_short(z: Complex, next: Complex, tolerance: Tolerance) -> Bool {
+  length = z.distance(next)
+  tie_factor * length < tolerance or length < always_short_share * z.abs()
+}
+
+// Follows a guess until it's clear how it ends, however short its steps are.
+fn Solver.settle(self, start: Complex) -> Orbit {
   claim @takes(start, result.path)
 
   // A guess is only said to reach a root if it ends within that root's safe radius.
@@ -289,7 +346,10 @@ fn Solver.has_arrived(self, root: Int, distance: F64, drift: F64) -> Bool {
 
   target = @targets[root]
   zero = @roots.distinct[root]
-  distance <= target.tolerance
+
+  // With a tolerance, all that's needed here is which root the guess will converge to.
+  is_certain = @tolerance is not none and drift <= lost_share * (distance + target.gap)
+  (distance <= target.nearness or is_certain)
     and distance <= target.safe_radius
     and drift <= target.safe_radius - distance
     and (zero.is_exact or noise_share * zero.at.abs() < target.safe_radius)

@@ -7,8 +7,9 @@ fn solver(
   kind: Kind = :newton,
   damping: Str = "1",
   max_steps: StepLimit = 500,
+  tolerance: Tolerance? = none,
 ) -> Solver {
-  Solver(roots.find(parse(text)), Method(kind, parse_fraction(damping)), max_steps)
+  Solver(roots.find(parse(text)), Method(kind, parse_fraction(damping)), max_steps, tolerance)
 }
 
 fn Solver.ending(self, start: Str) -> Ending { @follow(parse_fraction(start).rounded()).ending }
@@ -351,4 +352,70 @@ test "a real guess stays real, and never reaches a root that isn't, however near
   orbit = tested.follow(parse_fraction(each("1", "1 + 1e-{offset}", "-{offset}")).rounded())
   expect orbit.path.all(z => z.im == 0.0)
   expect orbit.ending is not :root(1 | 2)
+}
+
+fn Solver.outcome(self, start: Str) -> (Ending, Int) {
+  orbit = @follow(parse_fraction(start).rounded())
+  (orbit.ending, orbit.steps())
+}
+
+test "with a tolerance, a guess reaches its root at the first short step" {
+  expect solver("z^2 - 2", tolerance: 0.01).outcome("1") == (:root(1), 3)
+  expect solver("z^2 - 2", damping: "0.5", tolerance: 0.01).outcome("1") == (:root(1), 5)
+
+  // It's within 1e-8 after four steps, but the fifth is still 1.6e-12 long.
+  expect solver("z^2 - 2", tolerance: 1e-12).outcome("1") == (:root(1), 6)
+}
+
+test "the short step has to be among those that are allowed" {
+  expect solver("z^2 - 2", max_steps: 5, tolerance: 1e-6).outcome("1") == (:root(1), 5)
+  expect solver("z^2 - 2", max_steps: 4, tolerance: 1e-6).outcome("1")
+    == (:undecided(:out_of_steps), 4)
+
+  // This guess can't leave its root, but it swings around it for far longer than the limit.
+  expect solver("z^2 - 1", damping: "1.9999999999", tolerance: 1e-12).outcome("1 + 1e-11")
+    == (:undecided(:out_of_steps), 500)
+}
+
+test "a step of exactly the tolerance isn't short, however it's rounded" {
+  (length, tolerance) = each(("1e-7", 1e-7), ("1e-12", 1e-12), ("13/1024", 13.0 / 1024.0))
+  expect solver("z", tolerance: tolerance).outcome(length) == (:root(0), 2)
+  expect solver("z", tolerance: tolerance).outcome("0.9999999999 * {length}") == (:root(0), 1)
+  expect solver("z - 1", damping: "0.5", tolerance: 0.1).outcome("1.2") == (:root(0), 2)
+}
+
+test "a step that's under 1e-14 of its guess's size is always short" {
+  // Step n is 2^-n of the root's size, and 2^-47 is the first that's under 1e-14.
+  expect solver("z - 2^40", damping: "0.5", tolerance: 1e-12).outcome("2^41") == (:root(0), 47)
+}
+
+test "a guess that's right on a root takes a step of 0" {
+  tested = solver("(z - 1)^{each(1, 3)} (z + 1)", each(Kind.all), each("1", "9"), 1, 1e-12)
+  expect tested.follow(complex.one) == Orbit { path: [complex.one, complex.one], ending: :root(1) }
+
+  // The square of this distance is too small to divide by.
+  expect solver("z - 1", tolerance: 0.1).outcome("1 + 1e-158i") == (:root(0), 1)
+}
+
+test "short steps don't give a root to a guess that never converges" {
+  (text, kind, damping, start) = each(
+    ("z^2 + 0.0001", Kind.newton, "1", "0.3"),      // wanders along the real line
+    ("z^3 - 2e-6z + 2e-9", Kind.newton, "1", "0"),  // is in a small cycle
+    ("z^2 - 1", Kind.halley, "1", "0"),             // stands still
+    ("z^2 - 1", Kind.halley, "1", "0.001i"),        // creeps off along a border
+    ("z^2 - 1", Kind.newton, "2.5", "1.001"),       // is pushed away from a root
+    ("z - 1", Kind.newton, "0.4 + 0.8i", "1.001"),  // turns around a root
+    ("z^2 + 1", Kind.newton, "0.001", "2"),         // is damped, with no real root
+  )
+  z = parse_fraction(start).rounded()
+  plain = solver(text, kind, damping).follow(z)
+  expect plain.path.size > 1 and plain.ending is not :root(_)
+  expect any k in 1..plain.path.size { plain.path[k].distance(plain.path[k - 1]) < 0.1 }
+  expect solver(text, kind, damping, tolerance: 0.1).follow(z) == plain
+}
+
+test "a short step counts for the root that the guess goes on to, and not for the nearest" {
+  // Halley's steps are short beside the flat point at 0.57735, which is nearest to the root at 1.
+  expect solver("z^3 - z", :halley).ending("0.577") == :root(1)
+  expect solver("z^3 - z", :halley, tolerance: 0.01).outcome("0.577") == (:root(1), 1)
 }
