@@ -5,7 +5,9 @@ import ./cycle { Cycle }
 import ./method { Method, Step }
 import ./roots { Roots }
 
-pub type StepLimit = Int where 1 <= it <= 100_000
+const highest_limit = 100_000
+
+pub type StepLimit = Int where 1 <= it <= highest_limit
 
 // A student's program stops at the first step that's shorter than this.
 pub type Tolerance = F64 where 1e-12 <= it <= 0.1
@@ -104,12 +106,27 @@ pub spec fn Solver.course(self, start: Complex) -> Course {
 }
 
 pub fn Solver.follow(self, start: Complex) -> Orbit {
-  orbit = @settle(start)
+  orbit = @settle(start, @max_steps)
   tolerance = @tolerance else return orbit
 
   // A guess may take a short step and never converge, so that alone doesn't give it a root.
-  :root(root) = orbit.ending else return orbit
+  ending = if @is_worth_following(orbit, tolerance) {
+    @settle(start, highest_limit).ending
+  } else {
+    orbit.ending
+  }
+
+  :root(root) = ending else return orbit
   @stop_at_short_step(start, root, tolerance)
+}
+
+// Whether the limit stopped a guess that has taken its short step, and may yet prove to converge.
+// If no root attracts, none will, and each would be followed for all the steps there are.
+fn Solver.is_worth_following(self, orbit: Orbit, tolerance: Tolerance) -> Bool {
+  orbit.steps() == @max_steps
+    and orbit.ending is :undecided(:out_of_steps | :ran_away)
+    and @targets.any(target => target.safe_radius > 0.0)
+    and any k in 0..@max_steps { is_short(orbit.path[k], orbit.path[k + 1], tolerance) }
 }
 
 // Follows a guess that's known to converge to `root`, as far as a student's program would.
@@ -135,7 +152,7 @@ fn is_short(z: Complex, next: Complex, tolerance: Tolerance) -> Bool {
 }
 
 // Follows a guess until it's clear how it ends, however short its steps are.
-fn Solver.settle(self, start: Complex) -> Orbit {
+fn Solver.settle(self, start: Complex, limit: StepLimit) -> Orbit {
   claim @takes(start, result.path)
 
   // A guess is only said to reach a root if it ends within that root's safe radius.
@@ -159,12 +176,12 @@ fn Solver.settle(self, start: Complex) -> Orbit {
 
   // It ends by the first rule that applies. If none does, it takes every step that it's allowed,
   // and has then run away just if it's far out and being pushed.
-  claim match @course(start).ending(0, @max_steps) {
+  claim match @course(start).ending(0, limit) {
     some(ending) => identical(result.ending, ending)
-    none => result.path.size - 1 == @max_steps
+    none => result.path.size - 1 == limit
       and result.ending is :undecided(doubt)
       and doubt
-        == if @pushes_out and @is_far_out(start, result.path[@max_steps]) {
+        == if @pushes_out and @is_far_out(start, result.path[limit]) {
           :ran_away
         } else {
           :out_of_steps
@@ -172,8 +189,8 @@ fn Solver.settle(self, start: Complex) -> Orbit {
   }
 
   // It never takes too many steps, and is only out of steps if it took them all.
-  claim result.path.size - 1 <= @max_steps
-  claim if result.ending is :undecided(:out_of_steps) { result.path.size - 1 == @max_steps }
+  claim result.path.size - 1 <= limit
+  claim if result.ending is :undecided(:out_of_steps) { result.path.size - 1 == limit }
 
   // The steps to a root are counted up to the first guess that has arrived.
   claim if result.ending is :root(_) {
@@ -193,13 +210,13 @@ fn Solver.settle(self, start: Complex) -> Orbit {
   var drift = 0.0
   spec plan = @course(start)
   loop {
-    invariant 1 <= path.size <= @max_steps + 1
+    invariant 1 <= path.size <= limit + 1
     invariant identical(path[..], plan.path(path.size - 1))
     invariant identical(path[path.size - 1], plan.guess(path.size - 1))
     invariant identical(drift, plan.error(path.size - 1))
     invariant every k in 0..path.size - 1 { not plan.has_arrived(k) }
     invariant landmark == course.landmark(path.size - 1)
-    invariant identical(plan.ending(0, @max_steps), plan.ending(path.size - 1, @max_steps))
+    invariant identical(plan.ending(0, limit), plan.ending(path.size - 1, limit))
 
     z = path[path.size - 1]
     nearest = @roots.nearest(z)
@@ -217,8 +234,8 @@ fn Solver.settle(self, start: Complex) -> Orbit {
     prove is_reliable == not plan.is_lost(n)
     if not is_reliable { return Orbit { path, ending: :undecided(:rounding) } }
     prove plan.ending_at(n) is none
-    if path.size > @max_steps {
-      prove plan.ending(n, @max_steps) is none
+    if path.size > limit {
+      prove plan.ending(n, limit) is none
 
       // A guess that's far out is only leaving if the method keeps pushing it.
       doubt: Doubt = if @pushes_out and @is_far_out(start, z) { :ran_away } else { :out_of_steps }

@@ -419,3 +419,76 @@ test "a short step counts for the root that the guess goes on to, and not for th
   expect solver("z^3 - z", :halley).ending("0.577") == :root(1)
   expect solver("z^3 - z", :halley, tolerance: 0.01).outcome("0.577") == (:root(1), 1)
 }
+
+test "a short step within the limit counts, though it takes more steps to tell where it leads" {
+  expect solver("z^3 - z", :halley, max_steps: 1, tolerance: 0.01).outcome("0.577") == (:root(1), 1)
+  expect solver("z^2 - 2", damping: "0.0001", tolerance: 0.01).outcome("30") == (:root(1), 1)
+
+  // This one goes on into a cycle.
+  expect solver("z^3 - 2e-6z + 2e-9", max_steps: 1, tolerance: 0.01).outcome("1e-4")
+    == (:undecided(:out_of_steps), 1)
+}
+
+type Places = Int where 1 <= it <= 12
+type Limit = Int where 1 <= it <= 60
+
+fn ten_to_minus(places: Places) -> Tolerance { 1.0 / F64(Int(10).pow(places)) }
+
+// The last two have a trap with short steps, and roots that are closer than a loose tolerance.
+const class_polynomials: List<Text> =
+  textbook.polynomials + ["z^2 + 0.0001", "z^3 - 2e-6z + 2e-9", "z^3 - 1e-8z"]
+
+test "a guess that converges stops where a student's program does, and no other gets a root" {
+  text = each(class_polynomials)
+  patient = solver(text, each(Kind.all), each(textbook.dampings + ["0.05"]), max_steps: 100_000)
+  tolerance = ten_to_minus(each(1, 2, 4))
+  limit = each(2, 9, 200)
+  tested = Solver(patient.roots, patient.method, limit, tolerance)
+  plain = Solver(patient.roots, patient.method, limit)
+  book = Textbook(parse(text))
+  for k in 1..=30 {
+    start = complex.polar(F64(0.8).powi(k) * 4.0, if k % 3 == 0 { 0.0 } else { F64(k) })
+    orbit = tested.follow(start)
+    :root(root) = patient.follow(start).ending else {
+      expect orbit == plain.follow(start)
+      continue
+    }
+
+    at = patient.roots.distinct[root].at
+    var z = copy start, steps = 0, is_done = false
+    while not is_done and steps < limit {
+      // The textbook would divide 0 by 0 for a guess that has landed on a repeated root.
+      next = if z.distance(at) < 1e-14 { z } else { book.next(patient.method, z) }
+      is_done = next.distance(replace(edit z, next)) < tolerance
+      steps += 1
+    }
+
+    expect orbit.ending == if is_done { :root(root) } else { :undecided(:out_of_steps) }
+    expect orbit.steps() == steps
+
+    // Rounding takes the textbook's path apart from the program's, whose own steps it has to be.
+    for n in 0..steps {
+      guess = orbit.path[n]
+      expect orbit.path[n + 1] == if guess == at { guess } else { plain.next(guess) }
+    }
+  }
+}
+
+test "a looser tolerance gives a guess the same root, in no more steps" (
+  first: Places,
+  second: Places,
+  limit: Limit,
+  kind: Kind,
+  size: Digits,
+  angle: u8,
+) {
+  text = each(class_polynomials)
+  tight = solver(text, kind, each("1", "0.5", "2.5"), limit, ten_to_minus(max(first, second)))
+  loose = Solver(tight.roots, tight.method, limit, ten_to_minus(min(first, second)))
+  start = complex.polar(F64(0.5).powi(size) * 8.0, F64(angle))
+  slow = tight.follow(start)
+  quick = loose.follow(start)
+  if slow.ending is :root(_) {
+    expect quick.ending == slow.ending and quick.steps() <= slow.steps()
+  }
+}
