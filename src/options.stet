@@ -5,7 +5,7 @@ import ./complex { Complex }
 import ./formula
 import ./gaussian { Fraction }
 import ./method { Damping, Kind, Method }
-import ./orbit { StepLimit }
+import ./orbit { StepLimit, Tolerance }
 import ./roots
 import ./study { Request }
 import ./view { Domain, Side, View }
@@ -22,6 +22,7 @@ pub data Options {
   radius: cli.AnyText?,       // the distance from the middle to each edge
   size: Side = 480,           // pixels along each side of a map
   steps: StepLimit = 500,     // give up on a guess after this many steps
+  tolerance: cli.AnyText?,    // stop at the first step that's shorter than T (1e-12 to 0.1)
 }
 
 pub Options is cli.Cli {
@@ -33,7 +34,8 @@ pub Options is cli.Cli {
   center as "-c --center Z",
   radius as "-r --radius R",
   size as "-s --size N",
-  steps as "--steps N"
+  steps as "--steps N",
+  tolerance as "--tolerance T"
 }
 
 pub data Mistake { message: Text }
@@ -72,6 +74,7 @@ pub fn Options.request(self) -> Request {
   starts = @starts.map(text => read_number("--trace", text.text(), @domain()))
   center = @center.map(text => read_fraction("--center", text.text(), @domain()))
   radius = @radius.map(text => read_radius(text.text()))
+  tolerance = @tolerance.map(text => read_tolerance(text.text()))
 
   title = @polynomial.text()
   polynomial = formula.parse(title) catch e { fail misread("the polynomial", title, e) }
@@ -85,7 +88,16 @@ pub fn Options.request(self) -> Request {
     fail Mistake { message: "the pixels are too close together for floating point; raise --radius" }
   }
 
-  Request { title, polynomial, roots: found, view: framed, methods, max_steps: @steps, starts }
+  Request {
+    title,
+    polynomial,
+    roots: found,
+    view: framed,
+    methods,
+    max_steps: @steps,
+    tolerance,
+    starts,
+  }
 }
 
 fn read_method(text: Str, domain: Domain) -> Method {
@@ -111,6 +123,19 @@ fn read_radius(text: Str) -> Fraction {
   }
 
   radius
+}
+
+// The range is checked before rounding, which could bring a number into it.
+fn read_tolerance(text: Str) -> Tolerance {
+  exact = formula.parse_fraction(text) catch e { fail misread("--tolerance", text, e) }
+  Fraction { numerator, denominator } = exact
+  is_in_range = numerator.re.mul_int(1_000_000_000_000).compare(denominator) >= 0
+    and numerator.re.mul_int(10).compare(denominator) <= 0
+  if not (numerator.im.is_zero() and is_in_range) {
+    fail Mistake { message: "--tolerance must be a real number from 1e-12 to 0.1" }
+  }
+
+  exact.rounded().re
 }
 
 fn read_number(what: Str, text: Str, domain: Domain) -> Complex {

@@ -23,6 +23,7 @@ test "each pixel's guess is the one that's traced if its middle is typed in" (
     center: cli.AnyText("({re} + {im}i)/100"),
     radius: cli.AnyText("{radius}/100"),
     size: side,
+    tolerance: none,
   }.request()
 
   expect List.filled_by(side * side, k => request.view.guess(k)) == request.starts

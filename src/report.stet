@@ -61,7 +61,8 @@ pub fn setting(request: Request) -> Text {
     :real_line => view.side.with_noun("real guess", "real guesses")
   }
 
-  "{guesses}, center {center}, radius {radius}, at most {limit} each"
+  tolerance = request.tolerance.map(length => ", tolerance {Complex(length, 0.0).format(6)}")
+  "{guesses}, center {center}, radius {radius}, at most {limit} each{tolerance else ""}"
 }
 
 // The rows that aren't details add up to the map's size.

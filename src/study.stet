@@ -2,7 +2,7 @@
 import ./basins { Basins }
 import ./complex { Complex }
 import ./method { Method }
-import ./orbit { Solver, StepLimit }
+import ./orbit { Solver, StepLimit, Tolerance }
 import ./polynomial { Polynomial }
 import ./roots { Roots }
 import ./view { View }
@@ -14,6 +14,7 @@ pub data Request {
   view: View,
   methods: List<Method>,
   max_steps: StepLimit,
+  tolerance: Tolerance? = none,
   starts: List<Complex>,  // the guesses to trace
 }
 
@@ -25,10 +26,11 @@ pub type Study { pub readonly request: Request, pub readonly maps: List<Basins> 
     identical(map.solver.roots, @request.roots) and identical(map.view, @request.view)
   }
 
-  // Map k is of the k-th method that was asked for, with the step limit that was asked for.
+  // Map k is of the k-th method that was asked for, with the step limit and tolerance asked for.
   claim every k in 0..@maps.size {
     identical(@maps[k].solver.method, @request.methods[k])
       and @maps[k].solver.max_steps == @request.max_steps
+      and identical(@maps[k].solver.tolerance, @request.tolerance)
   }
 
 pub fn Study.new(request: Request) -> Study {
@@ -36,7 +38,8 @@ pub fn Study.new(request: Request) -> Study {
 
   var maps = List<Basins>()
   for method in request.methods {
-    maps.push(Basins(Solver(request.roots, method, request.max_steps), request.view))
+    solver = Solver(request.roots, method, request.max_steps, request.tolerance)
+    maps.push(Basins(solver, request.view))
   }
 
   Study { request, maps }
