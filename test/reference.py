@@ -52,6 +52,15 @@ LINE_CASES = [  # These are run with --real.
     ([1, 0, 0, 1, 1], REAL, 500),              # has no real root
     ([1, 0, -1], [("newton", 2), ("newton", 5)], 70),
 ]
+TOLERANCE_CASES = [  # Each also says whether it's run with --real, and its --tolerance.
+    ([1, 0, -2, 2], REAL, 500, False, 0.1),
+    ([1, 0, -3, 2], REAL, 12, False, 0.001),
+    ([1, 0, 2, 2j], COMPLEX, 40, False, 1e-9),
+    ([1, 0, 0, -1], [("newton", 0.5), ("halley", 0.5)], 4, False, 0.1),  # Few are safe by the limit.
+    ([1, -2, -11, 12], REAL, 500, True, 0.01),
+    ([10000, 0, 1], REAL[:3], 200, True, 0.1),  # takes short steps, but has no real root
+    ([1, 0, -1], [("newton", 2), ("newton", 5)], 70, True, 0.1),
+]
 
 # `end` is "root", "cycle", "overflow" or "open". A cycle's path has gone around it at least once.
 Orbit = namedtuple("Orbit", "path end period", defaults=[None])
@@ -131,8 +140,8 @@ def shortest_period(path, share=1e-9):
 class Map:
     """What one method truly does to one polynomial."""
 
-    def __init__(self, coefficients, roots, kind, damping, limit):
-        self.coefficients = [exact(c) for c in coefficients]
+    def __init__(self, coefficients, roots, kind, damping, limit, tolerance):
+        self.coefficients, self.tolerance = [exact(c) for c in coefficients], tolerance
         self.roots, self.kind, self.damping, self.limit = roots, kind, exact(damping), limit
 
     def orbit(self, start, nudge=0, shake=0):
@@ -150,6 +159,10 @@ class Map:
             return None
         end = orbit.path[-1]
         [root] = [k for k, at in enumerate(self.roots) if abs(at - end) < 1e-5]
+        if self.tolerance:
+            # The path ends on the root, where the next step is 0.
+            steps = enumerate(zip(orbit.path, orbit.path[1:] + [end]), 1)
+            return root, next(n for n, (a, b) in steps if abs(b - a) < max(self.tolerance, 1e-14 * abs(a)))
         near = 1e-8 * min(max(abs(end), 1), self.gap(root))
         return root, next(n for n, z in enumerate(orbit.path) if abs(z - end) <= near)
 
@@ -269,7 +282,7 @@ def check_line(table, roots, fates):
     assert listed.strip().split("\n  ") == lines, lines
 
 
-def check(coefficients, methods, limit, digits=55, is_line=False):
+def check(coefficients, methods, limit, digits=55, is_line=False, tolerance=None):
     """Checks one picture, and returns how many pixels of each kind it has."""
     getcontext().prec = digits
     formula = " + ".join(f"{typed(c)}z^{k}" for k, c in enumerate(reversed(coefficients)))
@@ -277,6 +290,7 @@ def check(coefficients, methods, limit, digits=55, is_line=False):
     width, height, parts = (LINE_SIDE, 1, 16) if is_line else (SIDE, SIDE, 4)
     command = [os.environ["PROGRAM"], formula, "-s", str(width), "-c", "0", "-r", f"{width}/{2 * parts}"]
     command += ["--real"] if is_line else []
+    command += [f"--tolerance={tolerance}"] if tolerance else []
     command += [f"--steps={limit}"] + [f"--method={kind}:{typed(damping)}" for kind, damping in methods]
     with tempfile.TemporaryDirectory(dir=".") as folder:
         report = subprocess.run(command, cwd=folder, check=True, capture_output=True, encoding="utf-8").stdout
@@ -289,7 +303,7 @@ def check(coefficients, methods, limit, digits=55, is_line=False):
 
     colors, meanings, kinds = {}, {}, Counter()
     for (kind, damping), drawn_map, table, scale in zip(methods, maps, tables, scales):
-        truth = Map(coefficients, roots, kind, damping, limit)
+        truth = Map(coefficients, roots, kind, damping, limit, tolerance)
         seen, laps, fates = Counter(), [], []
         try:
             for (x, y), color in sorted(read_pixels(drawn_map, width, height).items()):
@@ -327,6 +341,7 @@ def check(coefficients, methods, limit, digits=55, is_line=False):
 
 if __name__ == "__main__":
     with Pool(4) as pool:
-        for cases in CASES, [(*case, 55, True) for case in LINE_CASES]:
+        with_tolerance = [(*case[:3], 55, *case[3:]) for case in TOLERANCE_CASES]
+        for cases in CASES, [(*case, 55, True) for case in LINE_CASES], with_tolerance:
             met = sum(pool.starmap(check, cases, chunksize=1), Counter())
             assert all(met[kind] >= 100 for kind in [0, "cycles", "ran away", "out of steps", "lost to rounding"]), met
