@@ -3,7 +3,7 @@
 import ./complex { Complex }
 import ./cycle { Cycle }
 import ./method { Method, Step }
-import ./orbit { Ending, StepLimit }
+import ./orbit { Ending, StepLimit, Tolerance }
 import ./roots { Roots }
 
 // All that a method does from one start, with no step limit. Below, n counts the steps taken.
@@ -102,6 +102,26 @@ pub spec fn Course.ending(self, n: Int, limit: StepLimit) -> Ending? {
   if n >= limit { return none }
   if @ending_by_step(n) is some(ending) { return ending }
   @ending(n + 1, limit)
+}
+
+// The step from guess n is short. One from a root is 0, and one that ties with the tolerance isn't.
+pub spec fn Course.is_short(self, n: Int, tolerance: Tolerance) -> Bool {
+  length = @guess(n).distance(@guess(n + 1))
+  @distance(n) <= 1e-150 or (1.0 + 1e-12) * length < tolerance or length < 1e-14 * @guess(n).abs()
+}
+
+pub spec fn Course.has_short_step(self, limit: StepLimit, tolerance: Tolerance) -> Bool {
+  any n in 0..limit { @is_short(n, tolerance) }
+}
+
+pub spec fn Course.has_safe_root(self) -> Bool {
+  any k in 0..@roots.distinct.size { @method.safe_radius(@roots, k) > 0.0 }
+}
+
+// The root that it's found to converge to. If any root draws guesses in, the limit doesn't matter.
+pub spec fn Course.destination(self, limit: StepLimit) -> Int? {
+  some(:root(root)) = @ending(0, if @has_safe_root() { 100_000 } else { limit }) else return none
+  root
 }
 
 // An ending that a lower limit allows is found under a higher one too.

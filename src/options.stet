@@ -49,6 +49,7 @@ fn Options.domain(self) -> Domain {
 pub fn Options.request(self) -> Request {
   claim if succeeds { result.max_steps == @steps and result.view.side == @size }
   claim if succeeds { (result.view.domain is :real_line) == @real }
+  claim if succeeds { (result.tolerance is none) == (@tolerance is none) }
 
   // On the real line, nothing that's typed in can take a guess off it.
   claim if succeeds and @real {

@@ -94,10 +94,11 @@ fn nearness(roots: Roots, root: Int) -> F64 {
   max(1e-8 * min(max(size, 1.0), roots.gap(root)), 1e-12 * size)
 }
 
-// Whether `path` is what the method does from `start`.
+// Whether `path` is what the method does from `start`. With a tolerance, it may stay on a root.
 pub spec fn Solver.takes(self, start: Complex, path: [Complex]) -> Bool {
   path.size >= 1 and identical(path[0], start) and every k in 1..path.size {
     identical(path[k], path[k - 1] - @method.step(@roots, path[k - 1]).size)
+      or (@tolerance is not none and @is_on_root(path[k - 1]) and identical(path[k], path[k - 1]))
   }
 }
 
@@ -106,37 +107,118 @@ pub spec fn Solver.course(self, start: Complex) -> Course {
 }
 
 pub fn Solver.follow(self, start: Complex) -> Orbit {
+  claim @takes(start, result.path)
+
+  // It never takes too many steps, and is only out of steps if it took them all.
+  claim result.path.size - 1 <= @max_steps
+  claim if result.ending is :undecided(:out_of_steps) { result.path.size - 1 == @max_steps }
+
+  // It's as `settle` leaves it, unless there's a tolerance and it converges.
+  claim if @tolerance is none or @course(start).destination(@max_steps) is none {
+    identical(result, @settle(start, @max_steps))
+  }
+
+  // With a tolerance, it reaches a root just if it converges to that root, and takes a short step
+  // within the limit. Its steps are counted up to the first such step.
+  claim if @tolerance is some(tolerance) {
+    plan = @course(start)
+    match result.ending {
+      :root(root) => plan.destination(@max_steps) == root
+        and result.path.size >= 2
+        and plan.is_short(result.path.size - 2, tolerance)
+        and every n in 0..result.path.size - 2 { not plan.is_short(n, tolerance) }
+      else => plan.destination(@max_steps) is none or not plan.has_short_step(@max_steps, tolerance)
+    }
+  }
+
+  // Without that step, a guess that `settle` gives a root is out of steps. The rest end as they
+  // did.
+  claim if result.ending is not :root(_) {
+    settled = @settle(start, @max_steps)
+    if settled.ending is :root(_) {
+      result.ending is :undecided(:out_of_steps)
+    } else {
+      identical(result, settled)
+    }
+  }
+
+  // However short its steps, it's only said to reach a root if it comes within the safe radius.
+  claim if result.ending is :root(k) {
+    0 <= k < @roots.distinct.size and any n in 0..=100_000 {
+      @course(start).guess(n).distance(@roots.distinct[k].at) <= @method.safe_radius(@roots, k)
+    }
+  }
+
+  claim if result.ending is :root(k) and @method.growth(@roots.distinct[k].multiplicity) >= 0 {
+    @roots.distinct[k].is_exact
+  }
+
   orbit = @settle(start, @max_steps)
+  proof course.ending_stays(@course(start), 0, @max_steps, highest_limit)
   tolerance = @tolerance else return orbit
 
   // A guess may take a short step and never converge, so that alone doesn't give it a root.
-  ending = if @is_worth_following(orbit, tolerance) {
-    @settle(start, highest_limit).ending
-  } else {
-    orbit.ending
-  }
+  if orbit.ending is :root(root) { return @stop_at_short_step(start, root, tolerance) }
 
-  :root(root) = ending else return orbit
+  // Only the short step has to be within the limit, so it may take more steps to find its root. If
+  // no root attracts, they'd all be wasted.
+  was_stopped =
+    orbit.steps() == @max_steps and orbit.ending is :undecided(:out_of_steps | :ran_away)
+  if not (was_stopped and @has_safe_root()) { return orbit }
+  if not @has_short_step(orbit.path, tolerance) { return orbit }
+
+  :root(root) = @settle(start, highest_limit).ending else return orbit
+  prove @course(start).destination(@max_steps) == root
+  prove @course(start).has_short_step(@max_steps, tolerance)
   @stop_at_short_step(start, root, tolerance)
 }
 
-// Whether the limit stopped a guess that has taken its short step, and may yet prove to converge.
-// If no root attracts, none will, and each would be followed for all the steps there are.
-fn Solver.is_worth_following(self, orbit: Orbit, tolerance: Tolerance) -> Bool {
-  orbit.steps() == @max_steps
-    and orbit.ending is :undecided(:out_of_steps | :ran_away)
-    and @targets.any(target => target.safe_radius > 0.0)
-    and any k in 0..@max_steps { is_short(orbit.path[k], orbit.path[k + 1], tolerance) }
+fn Solver.has_safe_root(self) -> Bool {
+  claim every start: Complex { result == @course(start).has_safe_root() }
+
+  any k in 0..@targets.size { @targets[k].safe_radius > 0.0 }
+}
+
+fn Solver.has_short_step(self, path: [Complex], tolerance: Tolerance) -> Bool {
+  proved require path.size == @max_steps + 1
+  proved require every n in 0..path.size { identical(path[n], @course(path[0]).guess(n)) }
+  claim result == @course(path[0]).has_short_step(@max_steps, tolerance)
+
+  for n in 0..@max_steps {
+    invariant every k in 0..n { not @course(path[0]).is_short(k, tolerance) }
+
+    if @is_on_root(path[n]) or is_short(path[n], path[n + 1], tolerance) {
+      prove @course(path[0]).is_short(n, tolerance)
+      return true
+    }
+  }
+
+  false
 }
 
 // Follows a guess that's known to converge to `root`, as far as a student's program would.
 fn Solver.stop_at_short_step(self, start: Complex, root: Int, tolerance: Tolerance) -> Orbit {
+  proved require @tolerance is not none
+  claim @takes(start, result.path) and 2 <= result.path.size <= @max_steps + 1
+  claim every n in 0..result.path.size - 2 { not @course(start).is_short(n, tolerance) }
+  claim if @course(start).is_short(result.path.size - 2, tolerance) {
+    result.ending is :root(own) and own == root
+  } else {
+    result.ending is :undecided(:out_of_steps) and result.path.size - 1 == @max_steps
+  }
+
   var path: List<Complex> = [start]
+  spec plan = @course(start)
   while path.size <= @max_steps {
+    invariant 1 <= path.size <= @max_steps + 1 and @takes(start, path)
+    invariant identical(path[path.size - 1], plan.guess(path.size - 1))
+    invariant every n in 0..path.size - 1 { not plan.is_short(n, tolerance) }
+
     z = path[path.size - 1]
-    next = if @is_on_root(z) { z } else { @next(z) }
+    is_on_root = @is_on_root(z)
+    next = if is_on_root { z } else { @next(z) }
     path.push(next)
-    if is_short(z, next, tolerance) { return Orbit { path, ending: :root(root) } }
+    if is_on_root or is_short(z, next, tolerance) { return Orbit { path, ending: :root(root) } }
   }
 
   Orbit { path, ending: :undecided(:out_of_steps) }
@@ -154,6 +236,7 @@ fn is_short(z: Complex, next: Complex, tolerance: Tolerance) -> Bool {
 // Follows a guess until it's clear how it ends, however short its steps are.
 fn Solver.settle(self, start: Complex, limit: StepLimit) -> Orbit {
   claim @takes(start, result.path)
+  claim every n in 0..result.path.size { identical(result.path[n], @course(start).guess(n)) }
 
   // A guess is only said to reach a root if it ends within that root's safe radius.
   claim if result.ending is :root(k) {
@@ -246,7 +329,11 @@ fn Solver.settle(self, start: Complex, limit: StepLimit) -> Orbit {
     prove identical(step, plan.step(n))
     next = z - step.size
     prove identical(next, plan.guess(n + 1))
-    if not (next.abs() < overflow_size) { return Orbit { path, ending: :undecided(:ran_away) } }
+    if not (next.abs() < overflow_size) {
+      prove plan.ending_by_step(n) is some(:undecided(:ran_away))
+      prove plan.ending(n, limit) is some(:undecided(:ran_away))
+      return Orbit { path, ending: :undecided(:ran_away) }
+    }
 
     drift = @drift_after(step, z, distance, drift)
     path.push(next)
@@ -282,7 +369,7 @@ fn Solver.settle(self, start: Complex, limit: StepLimit) -> Orbit {
 // Compares two runs from one start, which differ only in their step limits.
 pub proof fn more_steps(hasty: Solver, patient: Solver, start: Complex) {
   require identical(hasty.roots, patient.roots), identical(hasty.method, patient.method)
-  require hasty.max_steps <= patient.max_steps
+  require identical(hasty.tolerance, patient.tolerance), hasty.max_steps <= patient.max_steps
 
   // A higher limit only changes the ending of a guess that the lower one stopped.
   claim if hasty.follow(start) returns short and patient.follow(start) returns long {
@@ -300,6 +387,22 @@ pub proof fn more_steps(hasty: Solver, patient: Solver, start: Complex) {
   }
 
   course.ending_stays(hasty.course(start), 0, hasty.max_steps, patient.max_steps)
+  course.ending_stays(hasty.course(start), 0, hasty.max_steps, highest_limit)
+  course.ending_stays(hasty.course(start), 0, patient.max_steps, highest_limit)
+}
+
+// Compares two runs from one start, which differ only in their tolerances.
+pub proof fn looser_tolerance(tight: Solver, loose: Solver, start: Complex) {
+  require identical(tight.roots, loose.roots), identical(tight.method, loose.method)
+  require tight.max_steps == loose.max_steps
+  require tight.tolerance is some(small) and loose.tolerance is some(large) and small <= large
+
+  // A guess that reaches a root still reaches that root, and in no more steps.
+  claim if tight.follow(start) returns slow and loose.follow(start) returns quick {
+    if slow.ending is :root(_) {
+      identical(quick.ending, slow.ending) and quick.path.size <= slow.path.size
+    }
+  }
 }
 
 // With a real polynomial and damping factor, every guess that follows a real one is real.
@@ -325,7 +428,9 @@ proof fn is_real_at(solver: Solver, start: Complex, path: [Complex], k: Int) {
 
   if k > 0 {
     is_real_at(solver, start, path, k - 1)
-    difference_is_real(path[k - 1], solver.method.step(solver.roots, path[k - 1]).size, path[k])
+    if not identical(path[k], path[k - 1]) {
+      difference_is_real(path[k - 1], solver.method.step(solver.roots, path[k - 1]).size, path[k])
+    }
   }
 }
 
