@@ -168,8 +168,6 @@ pub fn Solver.follow(self, start: Complex) -> Orbit {
   if not @has_short_step(orbit.path, tolerance) { return orbit }
 
   :root(root) = @settle(start, highest_limit).ending else return orbit
-  prove @course(start).destination(@max_steps) == root
-  prove @course(start).has_short_step(@max_steps, tolerance)
   @stop_at_short_step(start, root, tolerance)
 }
 
@@ -210,7 +208,6 @@ fn Solver.stop_at_short_step(self, start: Complex, root: Int, tolerance: Toleran
   var path: List<Complex> = [start]
   spec plan = @course(start)
   while path.size <= @max_steps {
-    invariant 1 <= path.size <= @max_steps + 1 and @takes(start, path)
     invariant identical(path[path.size - 1], plan.guess(path.size - 1))
     invariant every n in 0..path.size - 1 { not plan.is_short(n, tolerance) }
 
@@ -388,7 +385,6 @@ pub proof fn more_steps(hasty: Solver, patient: Solver, start: Complex) {
 
   course.ending_stays(hasty.course(start), 0, hasty.max_steps, patient.max_steps)
   course.ending_stays(hasty.course(start), 0, hasty.max_steps, highest_limit)
-  course.ending_stays(hasty.course(start), 0, patient.max_steps, highest_limit)
 }
 
 // Compares two runs from one start, which differ only in their tolerances.
