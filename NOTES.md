@@ -19,7 +19,7 @@
    real polynomial and damping factor, it never reaches a root that isn't real.
 8. Every guess is in exactly one stretch, and a stretch's line is true of every guess in it.
 9. Each drawn step starts on the curve and aims at the guess that the method takes next.
-10. Without `--tolerance`, no report or picture depends on the rules for it below.
+10. Without `--tolerance`, every report and picture is as it was before that option was added.
 11. A looser tolerance never makes a guess take more steps to its root.
 
 ## Other rules

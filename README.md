@@ -56,6 +56,22 @@ colored as a pixel is. Ticks under the strip are halfway between neighboring rea
 from each guess to the curve, and then straight to the next guess, which for undamped Newton is along
 the tangent. Trace A's first guesses are numbered A0, A1 and so on, and cycles are dashed.
 
+## A class's own tolerance
+A guess ordinarily reaches its root by coming within 1e-8 of it. With `--tolerance T` it does so at
+the first step that's shorter than T, as in a student's program. T is from 1e-12 to 0.1.
+
+    out/which-root-wins "x^2 - 2" --real -m newton -t 1 --tolerance 0.01
+
+The short step is counted, and has to be among those that `--steps` allows. So a start on a root takes
+1 step, and this trace takes 3 in place of 4:
+
+    1 reaches root 2 in 3 steps.
+    1 → 1.5 → 1.41667 → 1.41422
+
+A short step doesn't show that a guess converges. A student's program stops on `x^2 + 0.0001`, which
+has no real root, but here such a guess stays gray, and ends as it does without `--tolerance`. One that
+does converge gets the root that it goes on to, even if its short step is far from there.
+
 ## Limits
 - A guess that drifts too slowly to see is said to circle forever. Every guess of `z^2 - 1` is under
   `newton:1.9999999999`, though its roots attract. So is 1 + 1e-15 on `z^3 - 5z`, beside a cycle that
@@ -64,6 +80,9 @@ the tangent. Trace A's first guesses are numbered A0, A1 and so on, and cycles a
   of 255 in each of red, green and blue.
 - The graph's scale fits the tallest bend in view. To see a far smaller one, zoom in with `--center`
   and `--radius`.
+- With `--tolerance`, a guess that has taken its short step is followed for up to 100,000 steps to find
+  its root, and is out of steps if that isn't enough. That's so of most guesses under `newton:1e-9`,
+  whose map then takes minutes. A smaller `--size` helps.
 
 ## What's proved
 The proofs are about the program's floating-point steps, in runs that finish. They begin once the
@@ -71,8 +90,8 @@ formula is read and its roots are found, and stop at the pixels' colors, the row
 stretches. What they say of a map and its pixels holds for a strip and its columns too.
 
 **Maps and counts**
-- Map k is of the k-th method asked for, with the step limit and the size asked for. All the maps use
-  one list of roots, in one order.
+- Map k is of the k-th method asked for, with the step limit and the size asked for, and the
+  tolerance that was read. All the maps use one list of roots, in one order.
 - Each pixel ends as the path from its guess does, and after as many steps. That this guess is the
   pixel's middle is only tested.
 - The counts for roots, cycles and undecided pixels are those of the map's pixels, and they add up
@@ -84,7 +103,7 @@ stretches. What they say of a map and its pixels holds for a strip and its colum
 - A pixel's shade is the one that the map's scale gives for its steps, and a higher shade is darker.
   That the scale gives more steps a higher shade is only tested.
 
-**How a guess ends**
+**How a guess ends, without `--tolerance`**
 - A path begins at its guess, follows the program's steps, and never takes more than `--steps`.
 - A guess ends by the first rule in src/course.stet that applies: it has reached a root, is lost to
   rounding, runs away or is in a cycle. It's only out of steps if none did, and it took them all.
@@ -102,6 +121,17 @@ stretches. What they say of a map and its pixels holds for a strip and its colum
 - A higher step limit only changes the ending of a guess that the lower one stopped. So unless its
   method pushes distant guesses out, a guess that settles with more steps is never a runaway with
   fewer.
+
+**With `--tolerance`**
+- A path still follows the program's steps, except that it may stay on a root, and never takes more
+  than `--steps`. What's said above of cycles, runaways and a higher step limit still holds.
+- A guess reaches a root just if it's found to converge to that root, and takes a short step within
+  the limit. Its steps are counted up to the first short one.
+- It's only found to converge if it comes within that root's safe radius, sooner or later. A root that
+  doesn't attract still has a radius of 0, and has to be exactly a float.
+- A guess that's found to converge within the limit, but takes no short step, is out of steps. That
+  one which never converges ends just as it does without the option is only tested.
+- With a looser tolerance, a guess that reaches a root still reaches that root, in no more steps.
 
 **The real line**
 - With `--real`, every column's guess, traced start and damping factor is real. If the polynomial was
@@ -134,6 +164,6 @@ stretches. What they say of a map and its pixels holds for a strip and its colum
 
 test/reference.py compares saved pictures with the textbook methods, run with 55 digits or more, for
 real and complex coefficients and damping. It checks each pixel's root and shade, or its kind of gray.
-It checks strips in the same way, and the report's stretches with them.
+It checks strips in the same way, and the report's stretches with them, with `--tolerance` and without.
 
 NOTES.md has the finer rules, and the limits on input.
