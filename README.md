@@ -89,6 +89,11 @@ The proofs are about the program's floating-point steps, in runs that finish. Th
 formula is read and its roots are found, and stop at the pixels' colors, the rows of counts and the
 stretches. What they say of a map and its pixels holds for a strip and its columns too.
 
+A pixel that never converges must never get a root's color, and that's only partly proved. The program
+works out a *safe radius* for each root, within which every guess should converge to it. It's proved
+that a guess only gets a root's color by coming within that radius. It's only tested that the radius is
+safe, as src/method.stet argues, and that it wasn't rounding that brought the guess there.
+
 **Maps and counts**
 - Map k is of the k-th method asked for, with the step limit and the size asked for, and the
   tolerance that was read. All the maps use one list of roots, in one order.
@@ -105,14 +110,15 @@ stretches. What they say of a map and its pixels holds for a strip and its colum
 
 **How a guess ends, without `--tolerance`**
 - A path begins at its guess, follows the program's steps, and never takes more than `--steps`.
-- A guess ends by the first rule in src/course.stet that applies: it has reached a root, is lost to
-  rounding, runs away or is in a cycle. It's only out of steps if none did, and it took them all.
-  Those rules share the program's step, nearest root, safe radius and search for a cycle.
-- A guess is only said to reach a root if its path ends within the safe radius worked out for that
-  root, and its steps are counted up to the first guess that has arrived. The radius is 0 unless the
-  root attracts, as it does just if |1 - a/n| or |1 - 2a/(n + 1)| is below 1 for its multiplicity n.
-- A root that doesn't attract only gets a guess that's right on it, and only if the root was found to
-  be exactly that float. Finding that out is only tested.
+- A guess ends as soon as it reaches a root, is lost to rounding, runs away or is found in a cycle.
+  It's only out of steps if none of those happened, and it took them all. src/course.stet has the
+  exact rules. They take the program's word for each step and its error, the nearest root, the safe
+  radius and whether there's a cycle.
+- A guess is only said to reach a root if its path ends within that root's safe radius. Its steps are
+  counted up to the first guess that's close enough.
+- With damping factor a, a root of multiplicity n is said to attract just if |1 - a/n| < 1 for Newton,
+  or |1 - 2a/(n + 1)| < 1 for Halley. One that doesn't attract only gets a guess that's right on it,
+  and only if the root was found to be exactly a float. Finding that out is only tested.
 - A guess is only said to be in a cycle if its trace ends by standing still, or by coming back to
   where it was one period earlier, to within 1e-5 of its last step. That the rest of that lap is
   retraced too is only tested.
@@ -125,12 +131,14 @@ stretches. What they say of a map and its pixels holds for a strip and its colum
 **With `--tolerance`**
 - A path still follows the program's steps, except that it may stay on a root, and never takes more
   than `--steps`. What's said above of cycles, runaways and a higher step limit still holds.
-- A guess reaches a root just if it's found to converge to that root, and takes a short step within
-  the limit. Its steps are counted up to the first short one.
-- It's only found to converge if it comes within that root's safe radius, sooner or later. A root that
-  doesn't attract still has a radius of 0, and has to be exactly a float.
-- A guess that's found to converge within the limit, but takes no short step, is out of steps. That
-  one which never converges ends just as it does without the option is only tested.
+- A guess reaches a root just if it takes a short step within the limit, and is found to converge to
+  that root. Its steps are counted up to the first short one.
+- A step is short if it's under T, or under 1e-14 of its guess's size. The proof measures it between
+  rounded guesses. A step of exactly T shouldn't be short, but rounding can make it so (see REVIEWS.md).
+- A guess is only found to converge if it comes within the root's safe radius in 100,000 steps, and
+  isn't lost to rounding first. So one that does converge may stay gray, though it took a short step.
+- A root that doesn't attract still only gets a guess that's right on it.
+- A guess that's found to converge within the limit, but takes no short step, is out of steps.
 - With a looser tolerance, a guess that reaches a root still reaches that root, in no more steps.
 
 **The real line**
@@ -147,10 +155,10 @@ stretches. What they say of a map and its pixels holds for a strip and its colum
 ## What's only tested
 - Reading the formula and the options, and finding the roots, their order and their multiplicities,
   which is what gives a repeated root one color.
-- That the steps are the textbook's, and that every guess within a safe radius converges, which
-  src/method.stet argues.
-- That the estimate of rounding errors is large enough to keep a root's color from a guess that
-  never converges. Drawn steps are compared with the same steps in exact arithmetic.
+- That the steps are the textbook's.
+- The estimate of rounding errors, by comparing random steps with the same steps in exact arithmetic.
+  It's cautious, so a guess that wanders for long may be lost to rounding though it would converge.
+- That `--tolerance` doesn't change the ending of a guess that never converges.
 - That the search for a cycle finds one, and its shortest period. Telling cycles apart, and whether
   a guess is far out.
 - Which roots are real, that a real guess never reaches another, and which real root is nearest.
