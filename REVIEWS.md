@@ -55,3 +55,58 @@ README.md or NOTES.md allows each of these, but they could mislead a class.
   Each took under a second, as a strip of 101 guesses.
 - Odd formulas, the ends of T's range, saving through a link, to a folder and to a full disk, and four
   pictures in a browser. One blemish: `x^4 + 4x^2 + 5x + 9` has "center 1.11022e-16" in place of 0.
+
+## 2027-01-07, a second review, at 01f1c71
+I found two more bugs. Each refuses input that's within the limits, so neither gives a wrong answer.
+The code hasn't changed since the review above, so its two bugs are still open.
+
+### Bugs
+**1. A cubic with two close roots is refused, though they're far enough apart.**
+
+    which-root-wins "(z - 3.99999999)(z - 4.00000001)(z + 4)"
+
+- Right: the roots -4, 3.99999999 and 4.00000001, and their maps. NOTES.md says that "roots that are
+  only close stay two", if they differ by over 1e-10 of their size. These differ by 5e-9 of it.
+- Seen: `the search for its roots didn't settle`, exit 2, and no picture. No option gets around it.
+  With `(z + 5)` as the last factor, the same pair is found, and so is one that's ten times closer.
+- Likewise `"(z - 2)^2 (z + 2) - 1e-18"`, a double root that's nudged apart, though it works with
+  1e-17 or 2e-18. It's rare: 8 of some 10,500 polynomials with close roots were refused like this.
+
+**2. Centering the view on a polynomial's only root is often refused, if that root is complex.**
+
+    which-root-wins "(z - 1 - 0.1i)^3" --center 1+0.1i
+
+- Right: a map around 1 + 0.1i. Without `--center`, the program chooses that very center, with radius
+  1.6. `"(z - 1 - 0.5i)^3" --center 1+0.5i` works too.
+- Seen: `the pixels are too close together for floating point; raise --radius`, exit 2, and no
+  picture, though no radius was given. It's so even with `--size 1`. Giving `--radius` gets around it.
+- Likewise `"z - 2 - 0.3i" -c 2+0.3i`. Of the 930 roots a + bi, with a from 0 and b from 0.1, both up
+  to 3 by 0.1, 418 are refused as the center of their own square.
+
+### Known gaps, for the owner to decide
+1. A cycle that's far from 0 is listed too coarsely to find it again. Under `halley:2+0.5i`,
+   `z^3 - 2z + 2` has "period 2: 0.071 - 0.456i → 1.881 - 0.007i". With `(z - 1000)` for z, it's
+   "period 2: 1000 → 1002", which reads as a real cycle. NOTES.md promises "about four digits of its
+   size". If that means the cycle's width, and not its distance from 0, this is a bug.
+2. A guess that converges can "run away" under plain Newton, whatever `--steps` is. 0.005 on
+   `z^64 - 1` "runs away: step 1 divides by zero or overflows" with `--steps 100000`. With 300 digits
+   it reaches 1 in 20,936 steps. README.md allows this, since that step passes 1e140.
+3. `-o picture.ppm` saves SVG under that name, with no warning. README.md only offers SVG, but SPEC.md
+   names PPM too.
+
+### What I tried
+- Finding roots: every monic cubic with whole coefficients from -9 to 9, and every such quartic from
+  -4 to 4. None was refused. Some 23,700 polynomials with close roots turned up bug 1. For 1,355 that
+  were accepted I checked where the roots lie, and none had a stray one.
+- 6,720 polynomials whose derivative has a tight cluster of roots. Each first Newton step was right.
+- 4,478 traces that end in a cycle, run away or are out of steps, on drawn polynomials and with real
+  and complex damping, against 80 digits. No period was wrong, and no cycle or runaway false, but for
+  one more case of gap 6 in the review above. Textbook cycles, such as 1 on `x^3 - 5x`, are found.
+- 900 drawn commands without `--tolerance`, against a build from before that option (8565c58). Every
+  report and picture was the same, byte for byte.
+- Complex coefficients up to degree 64, expanded and factored. The slowest took 20 s to solve.
+- Formulas and starts that begin with a minus, control characters, and options given twice.
+- Four runs saving to one file at once left a whole picture. Bad input, and a run that was stopped
+  while it worked, left the old picture as it was.
+- In a browser: a map of 2,048 pixels a side (37 MB), a zoom to radius 1e-11, and two sets of graphs
+  with traces and cycles. All were drawn properly.
