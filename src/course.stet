@@ -118,6 +118,10 @@ pub spec fn Course.has_safe_root(self) -> Bool {
   any k in 0..@roots.distinct.size { @method.safe_radius(@roots, k) > 0.0 }
 }
 
+pub spec fn Course.every_root_attracts(self) -> Bool {
+  every root in @roots.distinct { @method.growth(root.multiplicity) < 0 }
+}
+
 // The root that it's found to converge to. If any root draws guesses in, the limit doesn't matter.
 pub spec fn Course.destination(self, limit: StepLimit) -> Int? {
   some(:root(root)) = @ending(0, if @has_safe_root() { 100_000 } else { limit }) else return none

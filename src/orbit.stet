@@ -113,6 +113,11 @@ pub fn Solver.follow(self, start: Complex) -> Orbit {
   claim result.path.size - 1 <= @max_steps
   claim if result.ending is :undecided(:out_of_steps) { result.path.size - 1 == @max_steps }
 
+  // A guess may linger forever by a root that doesn't attract, so it isn't followed for long then.
+  claim before Solver.settle(_, _, limit) {
+    limit <= max(@max_steps, 1000) or @course(start).every_root_attracts()
+  }
+
   // It's as `settle` leaves it, unless there's a tolerance and it converges.
   claim if @tolerance is none or @course(start).destination(@max_steps) is none {
     identical(result, @settle(start, @max_steps))

@@ -25,3 +25,12 @@ Newton, damped by 2
   total                     40,000  100.0%
   12.8% of guesses reach a root that isn't their nearest.
 END
+
+# Under these methods a simple root turns guesses around it, or barely repels them, and a repeated
+# one attracts. Each map takes under a second.
+for polynomial in "x^3 - 3x + 2" "z^2 (z - 0.1)" "(z - i)^3 (z^2 - 2)"; do
+  for method in newton:2 halley:2 newton:0.4+0.8i halley:1+i newton:2.0001; do
+    timeout 12 "$PROGRAM" "$polynomial" -m "$method" -s 240 --tolerance 0.1 > report
+    grep -q 'total  *57,600 ' report
+  done
+done
