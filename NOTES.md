@@ -1,14 +1,7 @@
 # Notes
 
-## Open questions
-1. With `--tolerance`, a student's program also stops on a guess that never converges, such as any
-   real one on `x^2 + 0.0001`. Rule 1 keeps a root's color from it, so it ends as it does without the
-   option. Should a trace also say where the student's program would have stopped?
-2. A short step may come far from any root, as Halley's do where the graph is nearly flat. It's counted
-   for the root that the guess goes on to, so that trace ends far from its root. Should it say so?
-
 ## Rules that must always hold
-1. A pixel that never converges is never given a root's color.
+1. A pixel that never converges is never given a root's color, however soon it's given up on.
 2. A repeated root gets one color, and two different roots never share one.
 3. Each root keeps its color across all methods.
 4. The counts for roots, cycles and undecided pixels add up to the picture's size.
@@ -86,7 +79,10 @@
 - A guess that's right on a root, or within 1e-150 of it, takes a step of 0.
 - A guess's root is the one that it converges to, which needn't be the nearest at its short step. To
   find it, the guess is followed until it's so close to a root that it can't leave. After a short step,
-  that may go on past `--steps`, to 100,000 steps in all.
+  that may go on past `--steps`, as far as README.md's limits say. With `--real`, the roots that aren't
+  real count there too, so that a strip agrees with its map.
+- A trace that never converges doesn't say where a student's program would stop. One whose short step
+  is far from its root shows that by its last guess alone.
 - A guess that isn't found to converge ends as it does without `--tolerance`, whatever short steps it
   takes. The rules above on rounding, and on roots that don't attract, still apply.
 - T is from 1e-12 to 0.1, exactly as it was typed. The setting ends with it, written as the radius is.

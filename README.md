@@ -80,9 +80,11 @@ does converge gets the root that it goes on to, even if its short step is far fr
   of 255 in each of red, green and blue.
 - The graph's scale fits the tallest bend in view. To see a far smaller one, zoom in with `--center`
   and `--radius`.
-- With `--tolerance`, a guess that has taken its short step is followed for up to 100,000 steps to find
-  its root, and is out of steps if that isn't enough. That's so of most guesses under `newton:1e-9`,
-  whose map then takes minutes. A smaller `--size` helps.
+- With `--tolerance`, a guess that has taken its short step is followed past `--steps` to find its root,
+  and stays gray if that isn't enough. If every root attracts, it gets 100,000 steps in all. Most guesses
+  under `newton:1e-9` use them up, so that map takes minutes. A smaller `--size` helps.
+- If some root doesn't attract, as with `newton:2` and a simple root, it gets only 1,000 steps in all, or
+  `--steps` if that's more. So raise `--steps` if the other roots attract very slowly.
 
 ## What's proved
 The proofs are about the program's floating-point steps, in runs that finish. They begin once the
@@ -135,8 +137,9 @@ safe, as src/method.stet argues, and that it wasn't rounding that brought the gu
   that root. Its steps are counted up to the first short one.
 - A step is short if it's under T, or under 1e-14 of its guess's size. The proof measures it between
   rounded guesses. A step of exactly T shouldn't be short, but rounding can make it so (see REVIEWS.md).
-- A guess is only found to converge if it comes within the root's safe radius in 100,000 steps, and
-  isn't lost to rounding first. So one that does converge may stay gray, though it took a short step.
+- A guess is only found to converge if it comes within the root's safe radius in the 100,000 or 1,000
+  steps that the limits above give it, and isn't lost to rounding first. So one that does converge may
+  stay gray, though it took a short step. No guess is followed for longer than that.
 - A root that doesn't attract still only gets a guess that's right on it.
 - A guess that's found to converge within the limit, but takes no short step, is out of steps.
 - With a looser tolerance, a guess that reaches a root still reaches that root, in no more steps.

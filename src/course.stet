@@ -114,17 +114,20 @@ pub spec fn Course.has_short_step(self, limit: StepLimit, tolerance: Tolerance) 
   any n in 0..limit { @is_short(n, tolerance) }
 }
 
-pub spec fn Course.has_safe_root(self) -> Bool {
-  any k in 0..@roots.distinct.size { @method.safe_radius(@roots, k) > 0.0 }
-}
-
 pub spec fn Course.every_root_attracts(self) -> Bool {
   every root in @roots.distinct { @method.growth(root.multiplicity) < 0 }
 }
 
-// The root that it's found to converge to. If any root draws guesses in, the limit doesn't matter.
+// How far a guess is followed to find its root. If every root attracts, the limit doesn't matter.
+pub spec fn search_limit(roots: Roots, method: Method, limit: StepLimit) -> StepLimit {
+  if every root in roots.distinct { method.growth(root.multiplicity) < 0 } { return 100_000 }
+  if any root in roots.distinct { method.growth(root.multiplicity) < 0 } { return max(limit, 1000) }
+  limit
+}
+
+// The root that it's found to converge to.
 pub spec fn Course.destination(self, limit: StepLimit) -> Int? {
-  some(:root(root)) = @ending(0, if @has_safe_root() { 100_000 } else { limit }) else return none
+  some(:root(root)) = @ending(0, search_limit(@roots, @method, limit)) else return none
   root
 }
 

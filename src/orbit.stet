@@ -9,6 +9,10 @@ const highest_limit = 100_000
 
 pub type StepLimit = Int where 1 <= it <= highest_limit
 
+// Guesses may linger forever by a root that doesn't attract. If there is one, a guess that has
+// taken its short step is only followed for this many steps to find its root.
+const lingering_limit = 1_000
+
 // A student's program stops at the first step that's shorter than this.
 pub type Tolerance = F64 where 1e-12 <= it <= 0.1
 
@@ -33,7 +37,9 @@ pub type Solver {
   pub readonly tolerance: Tolerance?,
   targets: List<Target>,
   pushes_out: Bool,
+  search_limit: StepLimit,
 }
+  claim @search_limit == course.search_limit(@roots, @method, @max_steps)
   claim @pushes_out == (@method.growth(@roots.degree) > 0)
   claim @targets.size == @roots.distinct.size
   claim every k in 0..@targets.size {
@@ -84,7 +90,21 @@ pub fn Solver.new(
     tolerance,
     targets,
     pushes_out: method.pushes_out(roots.degree),
+    search_limit: search_limit(roots, method, max_steps),
   }
+}
+
+// Returns how many steps in all a guess gets to find the root that its short step counts for.
+fn search_limit(roots: Roots, method: Method, max_steps: StepLimit) -> StepLimit {
+  claim result == course.search_limit(roots, method, max_steps)
+
+  if roots.distinct.all(root => method.attracts(root.multiplicity)) { return highest_limit }
+  if roots.distinct.any(root => method.attracts(root.multiplicity)) {
+    return max(max_steps, lingering_limit)
+  }
+
+  // No root attracts, so more steps would all be wasted.
+  max_steps
 }
 
 // Returns how close a guess has to come to a root. That's 8 digits of it, or of the gap if another
@@ -159,27 +179,20 @@ pub fn Solver.follow(self, start: Complex) -> Orbit {
   }
 
   orbit = @settle(start, @max_steps)
-  proof course.ending_stays(@course(start), 0, @max_steps, highest_limit)
+  proof course.ending_stays(@course(start), 0, @max_steps, @search_limit)
   tolerance = @tolerance else return orbit
 
   // A guess may take a short step and never converge, so that alone doesn't give it a root.
   if orbit.ending is :root(root) { return @stop_at_short_step(start, root, tolerance) }
 
-  // Only the short step has to be within the limit, so it may take more steps to find its root. If
-  // no root attracts, they'd all be wasted.
+  // Only the short step has to be within the limit, so it may take more steps to find its root.
   was_stopped =
     orbit.steps() == @max_steps and orbit.ending is :undecided(:out_of_steps | :ran_away)
-  if not (was_stopped and @has_safe_root()) { return orbit }
+  if not (was_stopped and @search_limit > @max_steps) { return orbit }
   if not @has_short_step(orbit.path, tolerance) { return orbit }
 
-  :root(root) = @settle(start, highest_limit).ending else return orbit
+  :root(root) = @settle(start, @search_limit).ending else return orbit
   @stop_at_short_step(start, root, tolerance)
-}
-
-fn Solver.has_safe_root(self) -> Bool {
-  claim every start: Complex { result == @course(start).has_safe_root() }
-
-  any k in 0..@targets.size { @targets[k].safe_radius > 0.0 }
 }
 
 fn Solver.has_short_step(self, path: [Complex], tolerance: Tolerance) -> Bool {
@@ -389,7 +402,8 @@ pub proof fn more_steps(hasty: Solver, patient: Solver, start: Complex) {
   }
 
   course.ending_stays(hasty.course(start), 0, hasty.max_steps, patient.max_steps)
-  course.ending_stays(hasty.course(start), 0, hasty.max_steps, highest_limit)
+  course.ending_stays(hasty.course(start), 0, hasty.max_steps, hasty.search_limit)
+  course.ending_stays(hasty.course(start), 0, hasty.search_limit, patient.search_limit)
 }
 
 // Compares two runs from one start, which differ only in their tolerances.

@@ -429,6 +429,17 @@ test "a short step within the limit counts, though it takes more steps to tell w
     == (:undecided(:out_of_steps), 1)
 }
 
+test "a guess gets 1,000 steps to find its root if another doesn't attract, or else --steps" {
+  // Each step leaves 0.99 or 0.999 of the distance to the double root. The simple root repels.
+  text = "(z - 1)^2 (z + 2)"
+  expect solver(text, :newton, "3.98", 1, 0.1).outcome("1.01") == (:root(1), 1)
+  expect solver(text, :newton, "3.998", 1, 0.1).outcome("1.01") == (:undecided(:out_of_steps), 1)
+  expect solver(text, :newton, "3.998", 5000, 0.1).outcome("1.01") == (:root(1), 1)
+
+  // Here every root attracts, and just as slowly.
+  expect solver("(z - 1)^2 (z + 2)^2", :newton, "3.998", 1, 0.1).outcome("1.01") == (:root(1), 1)
+}
+
 type Places = Int where 1 <= it <= 12
 type Limit = Int where 1 <= it <= 60
 
