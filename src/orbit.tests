@@ -382,6 +382,7 @@ test "a step of exactly the tolerance isn't short, however it's rounded" {
   expect solver("z", tolerance: tolerance).outcome(length) == (:root(0), 2)
   expect solver("z", tolerance: tolerance).outcome("0.9999999999 * {length}") == (:root(0), 1)
   expect solver("z - 1", damping: "0.5", tolerance: 0.1).outcome("1.2") == (:root(0), 2)
+  expect solver("z - 1", tolerance: 1e-6).outcome(each("1.000001", "0.999999")) == (:root(0), 2)
 }
 
 test "a step that's under 1e-14 of its guess's size is always short" {
