@@ -385,6 +385,47 @@ test "a step of exactly the tolerance isn't short, however it's rounded" {
   expect solver("z - 1", tolerance: 1e-6).outcome(each("1.000001", "0.999999")) == (:root(0), 2)
 }
 
+type Digit = Int where 1 <= it <= 9
+type Scale = Int where -11 <= it <= 3
+
+test "a step isn't short if T is its true length, but is if T is clearly longer" (
+  place: Digit,
+  factor: Digit,
+  digit: Digit,
+  scale: Scale,
+  kind: Kind,
+) {
+  center = ["0", "1", "10", "-7.3", "1/3", "63.9", "1000.1", "-1e6", "3 - 0.7i"][place - 1]
+  damping = ["1", "1", "0.5", "0.1", "0.9999", "0.999999", "1.5", "1.9", "1 + 0.6i"][factor - 1]
+
+  // Unless it's a power, a polynomial's exact guesses grow too long to take many steps.
+  (shape, steps) = each(("w", 30), ("w^2", 30), ("w^3", 30), ("w^2 - w", 3), ("w^3 - w", 2))
+  text = shape.replace("w", "(z - ({center}))")
+  start = "{center} + {each("", "-", "0.5 + ", "(0.6 + 0.8i) * ")}{digit}e{scale}"
+  plain = solver(text, kind, damping)
+  var z = parse(start), shortest = F64.infinity()
+  for n in 1..=steps {
+    step = textbook.exact_step(parse(text), kind, parse(damping), z) else return
+    length = textbook.rounded(step).abs()
+    size = textbook.rounded(z).abs()
+    if length < 1.1e-14 * size { return }
+
+    // Each step before this one is longer, so the guess has no reason to stop sooner.
+    if length < shortest and Tolerance.of(length) is some(tie) {
+      (ending, taken) = Solver(plain.roots, plain.method, 500, tie).outcome(start)
+      if ending is :root(_) { expect taken > n }
+    }
+
+    if Tolerance.of(1.001 * length + 1e-14 * size) is some(longer) and scale <= 0 {
+      (ending, taken) = Solver(plain.roots, plain.method, 500, longer).outcome(start)
+      if ending is :root(_) { expect taken <= n }
+    }
+
+    shortest = min(shortest, length)
+    z = z.minus(step)
+  }
+}
+
 test "a step that's under 1e-14 of its guess's size is always short" {
   // Step n is 2^-n of the root's size, and 2^-47 is the first that's under 1e-14.
   expect solver("z - 2^40", damping: "0.5", tolerance: 1e-12).outcome("2^41") == (:root(0), 47)

@@ -43,6 +43,18 @@ pub fn Textbook.next(self, method: Method, z: Complex) -> Complex {
 
 // Takes the step from `start` with no rounding but the last. It's none if it divides by zero.
 pub fn exact_next(p: Polynomial, kind: Kind, damping: Polynomial, start: Polynomial) -> Complex? {
+  rounded(start.minus(try exact_step(p, kind, damping, start)))
+}
+
+pub fn rounded(constant: Polynomial) -> Complex { coefficients(constant).first() else complex.zero }
+
+// The next guess is this much less than `start`.
+pub fn exact_step(
+  p: Polynomial,
+  kind: Kind,
+  damping: Polynomial,
+  start: Polynomial,
+) -> Polynomial? {
   value = exact_value(p, start)
   slope = exact_value(p.derivative(), start)
   curve = exact_value(p.derivative().derivative(), start)
@@ -54,8 +66,7 @@ pub fn exact_next(p: Polynomial, kind: Kind, damping: Polynomial, start: Polynom
 
   if divisor.is_zero() { return none }
 
-  next = start.minus(damping.times(dividend).times(divisor.leading_reciprocal()))
-  coefficients(next).first() else complex.zero
+  damping.times(dividend).times(divisor.leading_reciprocal())
 }
 
 fn exact_value(p: Polynomial, z: Polynomial) -> Polynomial {
