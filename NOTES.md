@@ -1,5 +1,11 @@
 # Notes
 
+## Open questions
+1. If T is within a few percent of 1e-14 of a guess's size, rounding can't tell which of the two a step
+   of exactly T is under. The 1e-14 wins, as it's measured between rounded guesses. So on `x - 100` with
+   T = 1e-12, 99.999999999999 takes 1 step, though its step is a hair over 1e-14 of its size. To keep
+   rule 11, the only other choice is that some steps just under 1e-14 aren't short. Is this one right?
+
 ## Rules that must always hold
 1. A pixel that never converges is never given a root's color, however soon it's given up on.
 2. A repeated root gets one color, and two different roots never share one.
@@ -14,6 +20,7 @@
 9. Each drawn step starts on the curve and aims at the guess that the method takes next.
 10. Without `--tolerance`, every report and picture is as it was before that option was added.
 11. A looser tolerance never makes a guess take more steps to its root.
+12. A step of exactly T is never short, unless it's under 1e-14 of its guess's size.
 
 ## Other rules
 - Coefficients are exact, so `z^2 - 0.2z + 0.01` has one double root, and roots that are only close
@@ -75,7 +82,7 @@
 - A guess reaches its root at its first short step, which is counted, and gives a trace's last guess.
   If that step would come after those that `--steps` allows, the guess is out of steps.
 - A step is short if the distance from its guess to the next is under T, or under 1e-14 of its guess's
-  size. Rounding doesn't make a step of exactly T short, since one within 1e-12 of T's size is a tie.
+  size. One that's under T by no more than README.md's margin counts as exactly T.
 - A guess that's right on a root, or within 1e-150 of it, takes a step of 0.
 - A guess's root is the one that it converges to, which needn't be the nearest at its short step. To
   find it, the guess is followed until it's so close to a root that it can't leave. After a short step,

@@ -68,6 +68,11 @@ The short step is counted, and has to be among those that `--steps` allows. So a
     1 reaches root 2 in 3 steps.
     1 → 1.5 → 1.41667 → 1.41422
 
+A step of exactly T isn't short, and one that rounding can't tell from T counts as exactly T. That margin
+is 1e-12 of T, plus an estimate of the step's rounding error. The estimate is ordinarily about 3e-16 of
+the guess's size, and is more if earlier steps have left an error in the guess, as a very long one does.
+The margin is never over half of T. A step under 1e-14 of its guess's size is short whatever T is.
+
 A short step doesn't show that a guess converges. A student's program stops on `x^2 + 0.0001`, which
 has no real root, but here such a guess stays gray, and ends as it does without `--tolerance`. One that
 does converge gets the root that it goes on to, even if its short step is far from there.
@@ -85,6 +90,8 @@ does converge gets the root that it goes on to, even if its short step is far fr
   under `newton:1e-9` use them up, so that map takes minutes. A smaller `--size` helps.
 - If some root doesn't attract, as with `newton:2` and a simple root, it gets only 1,000 steps in all, or
   `--steps` if that's more. So raise `--steps` if the other roots attract very slowly.
+- A step of exactly T can still be short if rounding has taken over half of it. That takes an earlier
+  step some 1e15 times as long, or errors that have grown as much.
 
 ## What's proved
 The proofs are about the program's floating-point steps, in runs that finish. They begin once the
@@ -135,8 +142,9 @@ safe, as src/method.stet argues, and that it wasn't rounding that brought the gu
   than `--steps`. What's said above of cycles, runaways and a higher step limit still holds.
 - A guess reaches a root just if it takes a short step within the limit, and is found to converge to
   that root. Its steps are counted up to the first short one.
-- A step is short if it's under T, or under 1e-14 of its guess's size. The proof measures it between
-  rounded guesses. A step of exactly T shouldn't be short, but rounding can make it so (see REVIEWS.md).
+- A step is short if it's under T by more than the margin, or under 1e-14 of its guess's size. The proof
+  measures it between rounded guesses. That the margin covers their rounding, so that a step of exactly
+  T isn't short, is only tested, against steps in exact arithmetic.
 - A guess is only found to converge if it comes within the root's safe radius in the 100,000 or 1,000
   steps that the limits above give it, and isn't lost to rounding first. So one that does converge may
   stay gray, though it took a short step. No guess is followed for longer than that.

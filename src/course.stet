@@ -104,10 +104,28 @@ pub spec fn Course.ending(self, n: Int, limit: StepLimit) -> Ending? {
   @ending(n + 1, limit)
 }
 
+spec fn Course.last_digit(self, n: Int) -> F64 { F64.epsilon() * @guess(n).abs() }
+
+spec fn Course.own_error(self, n: Int) -> F64 {
+  4.0 * F64.epsilon() * F64(@roots.degree) * @step(n).blur
+}
+
+// Estimates the error that earlier steps left in the guess, with nothing to spare.
+pub spec fn Course.carried_error(self, n: Int) -> F64 {
+  if n <= 0 { return 0.0 }
+  @step(n - 1).stretch * (@carried_error(n - 1) + @last_digit(n - 1)) + @own_error(n - 1)
+}
+
+// Estimates how much rounding has changed the length of the step from guess n.
+spec fn Course.step_error(self, n: Int) -> F64 {
+  @step(n).sway * (@carried_error(n) + @last_digit(n)) + @own_error(n) + 0.5 * @last_digit(n)
+}
+
 // The step from guess n is short. One from a root is 0, and one that ties with the tolerance isn't.
 pub spec fn Course.is_short(self, n: Int, tolerance: Tolerance) -> Bool {
   length = @guess(n).distance(@guess(n + 1))
-  @distance(n) <= 1e-150 or (1.0 + 1e-12) * length < tolerance or length < 1e-14 * @guess(n).abs()
+  is_clear = 2.0 * length < tolerance or (1.0 + 1e-12) * length + @step_error(n) < tolerance
+  @distance(n) <= 1e-150 or (length < tolerance and is_clear) or length < 1e-14 * @guess(n).abs()
 }
 
 pub spec fn Course.has_short_step(self, limit: StepLimit, tolerance: Tolerance) -> Bool {
@@ -141,4 +159,10 @@ pub proof fn ending_stays(course: Course, n: Int, few: StepLimit, many: StepLimi
   }
 
   if n < few { ending_stays(course, n + 1, few, many) }
+}
+
+pub proof fn stays_short(course: Course, n: Int, tight: Tolerance, loose: Tolerance) {
+  require tight <= loose
+
+  claim if course.is_short(n, tight) { course.is_short(n, loose) }
 }

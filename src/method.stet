@@ -20,6 +20,7 @@ pub type Method { pub readonly kind: Kind, pub readonly damping: Damping, exact_
 pub data Step {
   size: Complex,  // The next guess is this much less.
   stretch: F64,   // The step multiplies a small error in the guess by this.
+  sway: F64,      // That error changes the step itself by this much of it.
   blur: F64,      // The step's own rounding errors are in proportion to this length.
 }
 
@@ -76,6 +77,7 @@ pub fn Method.step(self, roots: Roots, z: Complex) -> Step {
   // The flat points are rounded too, so z's offset from one that's close by has few true digits.
   // `stretch` doesn't show this where their effects cancel, since their errors don't.
   crowding = max(z.abs_squared() * flat_bulk / F64(roots.degree), 1.0)
+  size_fall = divisor_rise * undamped * size
   Step {
     // Rounding mustn't lift a real guess off the real line, to roots that it can never reach.
     size: if roots.is_real and @damping.im == 0.0 and z.im == 0.0 {
@@ -83,7 +85,8 @@ pub fn Method.step(self, roots: Roots, z: Complex) -> Step {
     } else {
       size
     },
-    stretch: (complex.one + divisor_rise * undamped * size).abs(),
+    stretch: (complex.one + size_fall).abs(),
+    sway: size_fall.abs(),
     blur: (size.abs_squared() * cancellation * crowding).sqrt(),
   }
 }
@@ -91,8 +94,13 @@ pub fn Method.step(self, roots: Roots, z: Complex) -> Step {
 // Newton's method divides by the slope, and Halley's multiplies by it.
 fn Method.step_at_flat_point(self) -> Step {
   match @kind {
-    :newton => Step { size: Complex(F64.infinity(), 0.0), stretch: F64.infinity(), blur: 0.0 }
-    :halley => Step { size: complex.zero, stretch: 1.0, blur: 0.0 }
+    :newton => Step {
+      size: Complex(F64.infinity(), 0.0),
+      stretch: F64.infinity(),
+      sway: F64.infinity(),
+      blur: 0.0,
+    }
+    :halley => Step { size: complex.zero, stretch: 1.0, sway: 0.0, blur: 0.0 }
   }
 }
 

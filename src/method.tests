@@ -8,7 +8,7 @@ fn method_of(kind: Kind, damping: Str = "1") -> Method { Method(kind, parse_frac
 expect method_of(:halley).title() == "Halley"
 expect method_of(:newton, "0.5").title() == "Newton, damped by 0.5"
 
-test "a step and its stretch are the textbook's" {
+test "a step, its stretch and its sway are the textbook's" {
   text = each(textbook.polynomials)
   method = method_of(each(Kind.all), each(textbook.dampings))
   book = Textbook(parse(text))
@@ -21,6 +21,10 @@ test "a step and its stretch are the textbook's" {
     nudge = Complex(1e-6, 0.0)
     stretch = book.next(method, z + nudge).distance(book.next(method, z - nudge)) / 2e-6
     expect step.stretch.is_near(stretch, 1e-5 * (1.0 + stretch))
+
+    sway =
+      (book.next(method, z + nudge) - nudge).distance(book.next(method, z - nudge) + nudge) / 2e-6
+    expect step.sway.is_near(sway, 1e-5 * (1.0 + sway))
   }
 }
 

@@ -189,24 +189,23 @@ pub fn Solver.follow(self, start: Complex) -> Orbit {
   was_stopped =
     orbit.steps() == @max_steps and orbit.ending is :undecided(:out_of_steps | :ran_away)
   if not (was_stopped and @search_limit > @max_steps) { return orbit }
-  if not @has_short_step(orbit.path, tolerance) { return orbit }
+  if not @may_have_short_step(orbit.path, tolerance) { return orbit }
 
   :root(root) = @settle(start, @search_limit).ending else return orbit
-  @stop_at_short_step(start, root, tolerance)
+  stopped = @stop_at_short_step(start, root, tolerance)
+  if stopped.ending is :root(_) { stopped } else { orbit }
 }
 
-fn Solver.has_short_step(self, path: [Complex], tolerance: Tolerance) -> Bool {
+// This takes no steps, so it can't tell a tie from a short step.
+fn Solver.may_have_short_step(self, path: [Complex], tolerance: Tolerance) -> Bool {
   proved require path.size == @max_steps + 1
   proved require every n in 0..path.size { identical(path[n], @course(path[0]).guess(n)) }
-  claim result == @course(path[0]).has_short_step(@max_steps, tolerance)
+  claim if @course(path[0]).has_short_step(@max_steps, tolerance) { result }
 
   for n in 0..@max_steps {
     invariant every k in 0..n { not @course(path[0]).is_short(k, tolerance) }
 
-    if @is_on_root(path[n]) or is_short(path[n], path[n + 1], tolerance) {
-      prove @course(path[0]).is_short(n, tolerance)
-      return true
-    }
+    if @is_on_root(path[n]) or looks_short(path[n], path[n + 1], tolerance) { return true }
   }
 
   false
@@ -223,17 +222,35 @@ fn Solver.stop_at_short_step(self, start: Complex, root: Int, tolerance: Toleran
     result.ending is :undecided(:out_of_steps) and result.path.size - 1 == @max_steps
   }
 
-  var path: List<Complex> = [start]
+  // `carried` is the error that earlier steps left in the guess. A margin that's too wide miscounts
+  // too, so unlike `settle`'s drift it has nothing to spare.
+  var path: List<Complex> = [start], carried = 0.0
   spec plan = @course(start)
   while path.size <= @max_steps {
     invariant identical(path[path.size - 1], plan.guess(path.size - 1))
-    invariant every n in 0..path.size - 1 { not plan.is_short(n, tolerance) }
+    invariant identical(carried, plan.carried_error(path.size - 1))
+    invariant every k in 0..path.size - 1 { not plan.is_short(k, tolerance) }
 
     z = path[path.size - 1]
-    is_on_root = @is_on_root(z)
-    next = if is_on_root { z } else { @next(z) }
+    spec n = path.size - 1
+    if @is_on_root(z) {
+      prove plan.is_short(n, tolerance)
+      path.push(z)
+      return Orbit { path, ending: :root(root) }
+    }
+
+    step = @method.step(@roots, z)
+    next = z - step.size
     path.push(next)
-    if is_on_root or is_short(z, next, tolerance) { return Orbit { path, ending: :root(root) } }
+
+    // The guess and its root are each rounded by half of a last digit, and so is the next guess.
+    last_digit = F64.epsilon() * z.abs()
+    own = noise_share * F64(@roots.degree) * step.blur
+    error = step.sway * (carried + last_digit) + own + 0.5 * last_digit
+    prove is_short(z, next, tolerance, error) == plan.is_short(n, tolerance)
+    if is_short(z, next, tolerance, error) { return Orbit { path, ending: :root(root) } }
+
+    carried = step.stretch * (carried + last_digit) + own
   }
 
   Orbit { path, ending: :undecided(:out_of_steps) }
@@ -243,9 +260,17 @@ fn Solver.is_on_root(self, z: Complex) -> Bool {
   z.distance(@roots.distinct[@roots.nearest(z)].at) <= on_root_distance
 }
 
-fn is_short(z: Complex, next: Complex, tolerance: Tolerance) -> Bool {
+fn looks_short(z: Complex, next: Complex, tolerance: Tolerance) -> Bool {
   length = z.distance(next)
-  tie_factor * length < tolerance or length < always_short_share * z.abs()
+  length < tolerance or length < always_short_share * z.abs()
+}
+
+// A step that's within its error of the tolerance is a tie, and isn't short. One under half of it
+// is never a tie, or a guess whose error has outgrown the tolerance might never stop.
+fn is_short(z: Complex, next: Complex, tolerance: Tolerance, error: F64) -> Bool {
+  length = z.distance(next)
+  is_clear = 2.0 * length < tolerance or tie_factor * length + error < tolerance
+  (length < tolerance and is_clear) or length < always_short_share * z.abs()
 }
 
 // Follows a guess until it's clear how it ends, however short its steps are.
@@ -417,6 +442,14 @@ pub proof fn looser_tolerance(tight: Solver, loose: Solver, start: Complex) {
     if slow.ending is :root(_) {
       identical(quick.ending, slow.ending) and quick.path.size <= slow.path.size
     }
+  }
+
+  (some(tighter), some(looser)) = (tight.tolerance, loose.tolerance) else return
+  plan = tight.course(start)
+  prove every n in 0..tight.max_steps {
+    if plan.is_short(n, tighter) { plan.is_short(n, looser) }
+  } by {
+    course.stays_short(plan, n, tighter, looser)
   }
 }
 

@@ -426,9 +426,18 @@ test "a step isn't short if T is its true length, but is if T is clearly longer"
   }
 }
 
+test "a step under half of the tolerance is short, whatever error it may have" {
+  // The first step may leave an error of 1e-9, and the second is 1e-13 long.
+  expect solver("z", damping: "1 + 1e-19i", tolerance: 1e-12).outcome("2^20") == (:root(0), 2)
+}
+
 test "a step that's under 1e-14 of its guess's size is always short" {
   // Step n is 2^-n of the root's size, and 2^-47 is the first that's under 1e-14.
   expect solver("z - 2^40", damping: "0.5", tolerance: 1e-12).outcome("2^41") == (:root(0), 47)
+
+  // That goes for a step of exactly the tolerance too.
+  expect solver("z - 1000", tolerance: 1e-12).outcome("1000 {each("+", "-")} 1e-12")
+    == (:root(0), 1)
 }
 
 test "a guess that's right on a root takes a step of 0" {
