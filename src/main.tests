@@ -1037,3 +1037,39 @@ test "a step of exactly --tolerance isn't short from either side, but one just u
       """
   })
 }
+
+test "a view that's centered on the only root gets its usual radius" with scenarios {
+  with_tool(() => {
+    ran = run_command("'(z - 1 - 0.1i)^3' -m newton -m halley -s 4 --center 1+0.1i")
+    expect ran.exit_code == 0
+    expect ran.stdout == """
+      Roots of (z - 1 - 0.1i)^3
+        root 1 = 1 + 0.1i (multiplicity 3)
+
+      4 x 4 guesses, center 1 + 0.1i, radius 1.6, at most 500 steps each
+
+      Newton
+        root 1     16  100.0%
+        cycles      0    0.0%
+        undecided   0    0.0%
+        total      16  100.0%
+        0.0% of guesses reach a root that isn't their nearest.
+
+      Halley
+        root 1     16  100.0%
+        cycles      0    0.0%
+        undecided   0    0.0%
+        total      16  100.0%
+        0.0% of guesses reach a root that isn't their nearest.
+
+      """
+  })
+}
+
+test "a center on the only root is only refused with a radius that's too small" with scenarios {
+  with_tool(() => {
+    expect run_command("z-2-0.3i -c 2+0.3i -s 4").stdout.contains("center 2 + 0.3i, radius 3.2,")
+    expect run_command("z-2-0.3i -c 2+0.3i -s 4 -r 1e-16")
+      == refusal("the pixels are too close together for floating point; raise --radius")
+  })
+}
