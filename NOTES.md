@@ -18,7 +18,8 @@
    real polynomial and damping factor, it never reaches a root that isn't real.
 8. Every guess is in exactly one stretch, and a stretch's line is true of every guess in it.
 9. Each drawn step starts on the curve and aims at the guess that the method takes next.
-10. Without `--tolerance`, every report and picture is as it was before that option was added.
+10. Without `--tolerance`, every report and picture is as it was before that option was added, but for
+    a view that's centered on the only root.
 11. A looser tolerance never makes a guess take more steps to its root.
 12. A step of exactly T is never short, unless it's under 1e-14 of its guess's size.
 
@@ -57,6 +58,8 @@
   `--size` puts guesses on a centered view's axes.
 - The view frames the roots, and widens for a traced start that would be out of sight or close to
   its edge.
+- A radius that wasn't given is never refused. A `--center` that's on the only root, or too near it for
+  floats to hold a view of the gap, gets the radius that there is without `--center`.
 - A damping factor may be complex, and its real part has to be above 0.
 - The picture replaces any file of its name. Bad input exits with 2, and a failed save with 1.
 

@@ -85,7 +85,7 @@ pub fn Options.request(self) -> Request {
 
   points = found.distinct.map(root => root.at)
   framed = view.framing(points, starts, center, radius, @size, @domain())
-  if framed.radius / F64(framed.side) < 1e-15 * framed.center.abs() {
+  if view.is_too_fine(framed.center, framed.radius, framed.side) {
     fail Mistake { message: "the pixels are too close together for floating point; raise --radius" }
   }
 

@@ -57,11 +57,21 @@ pub fn framing(
 
   between = Complex(midrange(roots.map(z => z.re)), midrange(roots.map(z => z.im)))
   exact_middle = center else Fraction.of(between)
-  middle = exact_middle.rounded()
+  var middle = exact_middle.rounded()
+
+  // A center counts as on the only root if floats couldn't hold a view of the gap between them.
+  closest = to_two_digits(margin * reach(roots, middle)).rounded().re
+  if is_too_fine(middle, closest, side) { middle = between }
+
   spread = reach(roots, middle)
   for_roots = if spread > 0.0 { margin * spread } else { margin * max(middle.abs(), 1.0) }
   fitted = to_two_digits(max(for_roots, start_margin * reach(starts, middle)))
   View(exact_middle, radius else fitted, side, domain)
+}
+
+// Whether a view's pixels would be too close together for floating point.
+pub fn is_too_fine(center: Complex, radius: F64, side: Side) -> Bool {
+  radius / F64(side) < 1e-15 * center.abs()
 }
 
 fn reach(points: [Complex], middle: Complex) -> F64 {
@@ -124,6 +134,7 @@ test "a view frames its points, unless it's told otherwise" {
   expect framing(points, [], parse_fraction("0"), none, 9).radius == 8.0
   expect framing(points, [], none, parse_fraction("0.123"), 9).radius == 0.123
   expect framing([complex.zero], [], none, none, 9).radius == 1.6
+  expect framing([complex.one], [], parse_fraction("1 + 1e-12"), none, 9).radius == 1.6e-12
 }
 
 test "a trace widens the view only if it has to" {
