@@ -1073,3 +1073,59 @@ test "a center on the only root is only refused with a radius that's too small" 
       == refusal("the pixels are too close together for floating point; raise --radius")
   })
 }
+
+test "close roots that are within the limit get their maps" with scenarios {
+  with_tool(() => {
+    ran = run_command("'(x - 3.99999999)(x - 4.00000001)(x + 4)' --real -m newton -s 6 -c 0 -r 6")
+    expect ran.exit_code == 0
+    expect ran.stdout == """
+      Roots of (x - 3.99999999)(x - 4.00000001)(x + 4)
+        root 1 = -4
+        root 2 = 3.99999999
+        root 3 = 4.00000001
+
+      6 real guesses, center 0, radius 6, at most 500 steps each
+
+      Newton
+        root 1     2   33.3%
+        root 2     2   33.3%
+        root 3     2   33.3%
+        cycles     0    0.0%
+        undecided  0    0.0%
+        total      6  100.0%
+        16.7% of guesses reach a root that isn't their nearest.
+        -5 to -3: root 1 in 4 steps
+        -1: root 3 in 34 steps
+        1 to 3: root 2 in 29 to 30 steps
+        5: root 3 in 29 steps
+
+      """
+  })
+}
+
+test "a double root that's nudged apart gets its maps" with scenarios {
+  with_tool(() => {
+    ran = run_command("'(x - 2)^2 (x + 2) - 1e-18' --real -m newton -s 2 -c 2 -r 2")
+    expect ran.exit_code == 0
+    expect ran.stdout == """
+      Roots of (x - 2)^2 (x + 2) - 1e-18
+        root 1 = -2
+        root 2 = 1.9999999995
+        root 3 = 2.0000000005
+
+      2 real guesses, center 2, radius 2, at most 500 steps each
+
+      Newton
+        root 1     0    0.0%
+        root 2     1   50.0%
+        root 3     1   50.0%
+        cycles     0    0.0%
+        undecided  0    0.0%
+        total      2  100.0%
+        0.0% of guesses reach a root that isn't their nearest.
+        1: root 2 in 33 steps
+        3: root 3 in 33 steps
+
+      """
+  })
+}
