@@ -1,4 +1,4 @@
-import ./formula { parse }
+import ./formula { parse, parse_fraction }
 
 fn listed(zeros: [Zero]) -> Text {
   zeros.map(zero => "{zero.at.format(12)} ({zero.multiplicity})").join(", ")
@@ -98,4 +98,38 @@ test "on the real line, only a real root is nearer" {
   expect found.nearer_than(3, complex.zero, :plane) is some(1 | 2)
   expect found.nearer_than(3, complex.zero, :real_line) is none
   expect found.nearer_than(0, complex.zero, :real_line) == 3
+}
+
+type Radius = Int where 1 <= it <= 9
+type Gap = Int where 4 <= it <= 20
+
+test "two close roots are both found if they're within the limit, and are refused if not" (
+  radius: Radius,
+  digits: Gap,
+) {
+  // The search is likeliest to be caught between them if the roots are symmetric in some way.
+  middle = "({radius} * {each("1", "-1", "i", "(1 + i)", "(0.6 + 0.8i)", "2^40")})"
+  offset = "({middle} * {each("1", "i")} * 1e-{digits} / 3)"
+  others = each("", "(z + {middle})", "(z^2 + {middle}^2)", "(z + {middle})^2 (z - 100i)")
+  text = "((z - {middle})^2 - {offset}^2) {others}"
+  if digits >= 10 {
+    expect find(parse(text)) fails Refusal.too_close
+    return
+  }
+
+  found = find(parse(text)).distinct
+  for sign in ["+", "-"] {
+    at = parse_fraction("{middle} {sign} {offset}").rounded()
+    expect found.count(root => root.at.distance(at) <= 1e-15 * at.abs()) == 1
+  }
+}
+
+test "close flat points don't get a polynomial refused" (radius: Radius, digits: Gap) {
+  // The derivative is 12 ((z - middle)^2 - offset^2)(z + middle).
+  middle = "({radius} * {each("1", "-1", "i", "(1 + i)")})"
+  rest = "({middle}^2 - 1e-{2 * digits} * {middle}^2)"
+  terms = "3z^4 - 4{middle} z^3 + 6({rest} - 2{middle}^2) z^2 + 12{rest}{middle} z"
+  found = find(parse("{terms} + {middle}^4"))
+  at = parse_fraction("{middle} * (1 + 1e-{digits})").rounded()
+  expect found.flat_points.any(flat => flat.distance(at) <= 1e-14 * at.abs())
 }
