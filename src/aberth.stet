@@ -13,15 +13,21 @@ const max_binary_exponent = 300.0
 const max_rounds = 5_000
 const settled_error = 1e-15
 
+// Rounding can put guesses right on the mirror line between two close roots, and their steps would
+// never leave it. So once in this many rounds, the steps are turned aside.
+const rounds_per_turn = 500
+const turn = Complex { re: 0.8, im: 0.45 }
+
 // The polynomial mustn't have a repeated root.
 pub fn solve(simple: Polynomial) -> List<Complex> {
   require not simple.is_zero()
 
   var guesses = first_guesses(simple)
   var is_settled = List.filled(guesses.size, false)
-  for _ in 0..max_rounds {
+  for round in 1..=max_rounds {
+    is_turned = round % rounds_per_turn == 0
     for k in 0..guesses.size {
-      if not is_settled[k] { is_settled[k] = improve(simple, edit guesses, k) }
+      if not is_settled[k] { is_settled[k] = improve(simple, edit guesses, k, is_turned) }
     }
 
     if not is_settled.has(false) { return guesses }
@@ -31,7 +37,7 @@ pub fn solve(simple: Polynomial) -> List<Complex> {
 }
 
 // Moves one guess, and returns whether it has settled on a root.
-fn improve(simple: Polynomial, edit guesses: [Complex], k: Int) -> Bool {
+fn improve(simple: Polynomial, edit guesses: [Complex], k: Int, is_turned: Bool) -> Bool {
   guess = guesses[k]
   pull = slope_over_value(simple, guess) else return true
 
@@ -40,11 +46,13 @@ fn improve(simple: Polynomial, edit guesses: [Complex], k: Int) -> Bool {
     if other != guess { push += (guess - other).reciprocal() }
   }
 
-  moved = guess - (pull - push).reciprocal()
-  if not moved.is_finite() { fail Failure.unsettled }
+  step = (pull - push).reciprocal()
+  moved = guess - if is_turned { step * turn } else { step }
 
-  guesses[k] = snapped(moved)
-  pull.abs() * guess.abs() * settled_error >= 1.0
+  // If the pull and the push cancel, it waits for the other guesses to move.
+  if moved.is_finite() { guesses[k] = snapped(moved) }
+
+  not is_turned and pull.abs() * guess.abs() * settled_error >= 1.0
 }
 
 // Spreads the guesses over circles whose sizes are read off the upper convex hull of the
