@@ -1129,3 +1129,92 @@ test "a double root that's nudged apart gets its maps" with scenarios {
       """
   })
 }
+
+test "a cycle that's far from 0 is listed to the fourth digit of its width" with scenarios {
+  with_tool(() => {
+    ran = run_command("'(z - 1000)^3 - 2(z - 1000) + 2' -m halley:2+0.5i -s 1 -c 1000 -r 1")
+    expect ran.exit_code == 0
+    expect ran.stdout == """
+      Roots of (z - 1000)^3 - 2(z - 1000) + 2
+        root 1 = 998.231
+        root 2 = 1000.88 - 0.59i
+        root 3 = 1000.88 + 0.59i
+
+      1 x 1 guesses, center 1000, radius 1, at most 500 steps each
+
+      Halley, damped by 2 + 0.5i
+        root 1 (doesn't attract)                           0    0.0%
+        root 2 (doesn't attract)                           0    0.0%
+        root 3 (doesn't attract)                           0    0.0%
+        cycles                                             1  100.0%
+          period 2: 1000.071 - 0.456i → 1001.881 - 0.007i  1  100.0%
+        undecided                                          0    0.0%
+        total                                              1  100.0%
+        0.0% of guesses reach a root that isn't their nearest.
+
+      """
+  })
+}
+
+test "a guess that's flung far is written without its rounding errors" with scenarios {
+  with_tool(() => {
+    ran = run_command("'z^20 - 1' -m newton -s 1 -c 1 -r 1 -t 0.1 --steps 4")
+    expect ran.exit_code == 0
+    expect ran.stdout == """
+      Roots of z^20 - 1
+        root 1 = -1
+        root 2 = -0.951057 - 0.309017i
+        root 3 = -0.951057 + 0.309017i
+        root 4 = -0.809017 - 0.587785i
+        root 5 = -0.809017 + 0.587785i
+        root 6 = -0.587785 - 0.809017i
+        root 7 = -0.587785 + 0.809017i
+        root 8 = -0.309017 - 0.951057i
+        root 9 = -0.309017 + 0.951057i
+        root 10 = -i
+        root 11 = i
+        root 12 = 0.309017 - 0.951057i
+        root 13 = 0.309017 + 0.951057i
+        root 14 = 0.587785 - 0.809017i
+        root 15 = 0.587785 + 0.809017i
+        root 16 = 0.809017 - 0.587785i
+        root 17 = 0.809017 + 0.587785i
+        root 18 = 0.951057 - 0.309017i
+        root 19 = 0.951057 + 0.309017i
+        root 20 = 1
+
+      1 x 1 guesses, center 1, radius 1, at most 4 steps each
+
+      Newton
+        root 1     0    0.0%
+        root 2     0    0.0%
+        root 3     0    0.0%
+        root 4     0    0.0%
+        root 5     0    0.0%
+        root 6     0    0.0%
+        root 7     0    0.0%
+        root 8     0    0.0%
+        root 9     0    0.0%
+        root 10    0    0.0%
+        root 11    0    0.0%
+        root 12    0    0.0%
+        root 13    0    0.0%
+        root 14    0    0.0%
+        root 15    0    0.0%
+        root 16    0    0.0%
+        root 17    0    0.0%
+        root 18    0    0.0%
+        root 19    0    0.0%
+        root 20    1  100.0%
+        cycles     0    0.0%
+        undecided  0    0.0%
+        total      1  100.0%
+        0.0% of guesses reach a root that isn't their nearest.
+
+      Trace A by Newton
+        0.1 is still undecided after 4 steps.
+        0.1 → 5e+17 → 4.75e+17 → 4.5125e+17 → 4.286875e+17
+
+      """
+  })
+}
