@@ -19,6 +19,61 @@ test "a written trace has each guess, to five digits or to near a step's roundin
   }
 }
 
+// Counts the digits of a written number's longer part, from its first to its last that isn't 0.
+fn significant_digits(written: Str) -> Int {
+  parts = written.words().map(part => part.cut('e').0.replace(".", "").trim_chars(padding).size)
+  parts.max() else 0
+}
+
+const padding = ascii_set("+-0i")
+
+expect ["-0.0102", "4500 - 1.25e+17i"].map(written => significant_digits(written)) == [3, 3]
+
+test "no guess of a written trace has over 13 digits" (exponent: Exponent, angle: u8, kind: Kind) {
+  found = roots.find(parse(each("z^20 - 1", "z^3 - 2z + 2", "(z - 1)(z - 1 - 2e-10)")))
+  solver = Solver(found, Method(kind, parse_fraction(each("1", "0.5", "30"))), 8)
+  orbit = solver.follow(complex.polar(F64(10).powi(exponent), F64(angle)))
+  for guess in path_lines(found, orbit).split_text("→") { expect significant_digits(guess) <= 13 }
+}
+
+type Far = Int where 0 <= it <= 11
+
+test "a cycle is listed to the fourth digit of its width, or to 13 digits, wherever it lies" (
+  exponent: Exponent,
+  far: Far,
+  angle: u8,
+) {
+  // Each of these has a cycle through w = start, whose width is in the comment.
+  (shape, kind, damping, start) = each(
+    ("w^3 - 2w + 2", Kind.newton, "1", "0"),                // 1
+    ("w^3 - 2w + 2", Kind.halley, "2 + 0.5i", "0"),         // 1.87
+    ("w^2 - 1", Kind.newton, "2", "2 + 1i/3"),              // 1.56
+    ("w", Kind.newton, "1 + i", "0.5123456 + 0.2345678i"),  // 1.13, though its steps are only 0.8
+  )
+  center = complex.polar(F64(10).powi(far), F64(angle))
+  unit = F64(10).powi(exponent)
+  text = shape.replace("w", "(z / 1e{exponent} - ({center.format(17)}))")
+  solver = Solver(roots.find(parse(text)), Method(kind, parse_fraction(damping)), 500)
+  first = parse_fraction("({center.format(17)} + {start}) * 1e{exponent}").rounded()
+  :cycle(trap) = solver.follow(first).ending else {
+    // Only far out can rounding hide the cycle.
+    expect far > 4
+    return
+  }
+
+  listed = cycle_label(solver, trap).cut(':').1 else panic("a period has its points")
+  for k, written in listed.trim_suffix(" → …").split_text("→") {
+    point = solver.points(trap)[k]
+    read_back = parse_fraction(written).rounded()
+    expect significant_digits(written) <= 13
+    for (part, truth) in [(read_back.re, point.re), (read_back.im, point.im)] {
+      thousandths = 1000.0 * part / unit
+      expect thousandths.is_near(thousandths.round(), 1e-15 * thousandths.abs())
+      expect part.is_near(truth, max(1e-3 * unit, 1e-12 * point.abs()))
+    }
+  }
+}
+
 expect [(0, 0), (1, 1), (0, 1), (1200, 3400)].map(((fewest, most)) => step_range(fewest, most))
   == ["0 steps", "1 step", "0 to 1 steps", "1,200 to 3,400 steps"]
 

@@ -252,7 +252,8 @@ def check_table(table, root_count, total, seen, laps):
 
 def visits(lap, points):
     """Whether a lap goes through these rounded points in turn."""
-    near = 2e-3 * max(map(abs, lap + [1]))  # They have four digits of the cycle's size.
+    width = max(abs(a - b) for a in lap for b in lap)
+    near = 2e-3 * width or 1e-14  # They have four digits of the cycle's width, if it has any.
     return any(
         all(abs(z - point) < near for z, point in zip(lap[k:] + lap[:k], points))
         for k in range(len(lap))
