@@ -19,7 +19,7 @@
 8. Every guess is in exactly one stretch, and a stretch's line is true of every guess in it.
 9. Each drawn step starts on the curve and aims at the guess that the method takes next.
 10. Without `--tolerance`, every report and picture is as it was before that option was added, but for
-    a view that's centered on the only root.
+    a view that's centered on the only root, and the digits of cycles and traces.
 11. A looser tolerance never makes a guess take more steps to its root.
 12. A step of exactly T is never short, unless it's under 1e-14 of its guess's size.
 
@@ -51,7 +51,10 @@
 - To tell a cycle's period, where a trace has gone around it and whether two cycles are the same,
   each guess is matched to within 1e-5 of the step that leads there. If rounding moves a cycle's
   points by more than that, it may be listed more than once, or with a multiple of its period.
-- A cycle's points are listed to about four digits of its size, so close cycles may read alike.
+- A cycle's points are listed down to the fourth digit of its width, wherever it lies, so close cycles
+  may read alike. Its width is the greatest distance between two of its points.
+- A guess in a trace's path, or a point of a cycle of period 2 or more, gets 13 significant digits at
+  most. The point of period 1, and the start in a trace's verdict, get 15.
 - Each map lists and draws the four largest of the first 100 cycles that it meets, from the top
   left. The rest are counted as "other cycles".
 - A pixel's guess is its exact middle, rounded to a float just as a traced start is. So only an odd

@@ -179,7 +179,7 @@ safe, as src/method.stet argues, and that it wasn't rounding that brought the gu
 - That a root's shades look like one hue.
 - Writing the report and the SVG. src/picture.tests reads the picture back, and checks its pixels,
   swatches, scales, tables and marks against each other and against the maps.
-  src/report.tests reads traces back.
+  src/report.tests reads traces and cycles back, and checks their digits.
 
 test/reference.py compares saved pictures with the textbook methods, run with 55 digits or more, for
 real and complex coefficients and damping. It checks each pixel's root and shade, or its kind of gray.

@@ -1218,3 +1218,12 @@ test "a guess that's flung far is written without its rounding errors" with scen
       """
   })
 }
+
+test "period 1 and the start in a verdict keep 15 digits, but the path has 13" with scenarios {
+  with_tool(() => {
+    expect last_lines("(z-1/3)^2-1e-20 -m halley -t 1/3", 2) == """
+        0.333333333333333 circles forever, with period 1: 0.333333333333333.
+        0.3333333333333 → 0.3333333333333
+      """
+  })
+}

@@ -16,6 +16,9 @@ pub const max_listed_traps = 4
 const max_listed_points = 4
 const line_width = 100
 
+// A guess that was worked out has rounding errors past this many digits.
+const max_guess_digits = 13
+
 pub fn text(study: Study) -> Text {
   request = study.request
   var out = "Roots of {request.title}\n"
@@ -125,10 +128,31 @@ fn detail(label: Str, pixels: Int, ending: Ending?) -> Row {
 }
 
 fn cycle_label(solver: Solver, cycle: Cycle) -> Text {
-  digits = digits_for(cycle.anchor, cycle.width) - 2
-  points = solver.points(cycle).map(z => z.format(digits, scale: cycle.width))
+  if cycle.period == 1 { return "period 1: {cycle.anchor.format(15)}" }
+
+  points = solver.points(cycle)
+
+  // A width of 1 mustn't get another digit because it was found to be 0.9999999.
+  width = 1.00001 * greatest_distance(points)
+  listed = points.first_items(max_listed_points).map(z => cycle_point(z, width))
   more = if points.size > max_listed_points { " → …" } else { "" }
-  "period {cycle.period}: {points.first_items(max_listed_points).join(" → ")}{more}"
+  "period {cycle.period}: {listed.join(" → ")}{more}"
+}
+
+fn greatest_distance(points: [Complex]) -> F64 {
+  var greatest = 0.0
+  for k, z in points {
+    for other in points[..k] { greatest = max(greatest, z.distance(other)) }
+  }
+
+  greatest
+}
+
+// Writes a point down to the fourth digit of its cycle's width.
+fn cycle_point(z: Complex, width: F64) -> Text {
+  largest = max(max(z.re.abs(), z.im.abs()), width)
+  digits = 4 + complex.decimal_exponent(largest) - complex.decimal_exponent(width)
+  z.format(min(digits, max_guess_digits), scale: width)
 }
 
 fn count_table(map: Basins) -> Text {
@@ -224,7 +248,8 @@ fn path_lines(roots: Roots, orbit: Orbit) -> Text {
     // What's left when a step cancels nearly all of a guess is rounding noise, which begins some 14
     // digits below the step's length.
     stride = z.distance(orbit.path[max(k - 1, 0)])
-    guess = z.format(digits_for(z, roots.gap(roots.nearest(z))), scale: 1e-8 * stride)
+    digits = min(digits_for(z, roots.gap(roots.nearest(z))), max_guess_digits)
+    guess = z.format(digits, scale: 1e-8 * stride)
     if line.char_count() + guess.size + 3 > line_width { lines += "{replace(edit line, " ")}\n" }
 
     line += if k == 0 { " {guess}" } else { " → {guess}" }

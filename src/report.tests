@@ -53,7 +53,12 @@ test "a cycle is listed to the fourth digit of its width, or to 13 digits, where
   center = complex.polar(F64(10).powi(far), F64(angle))
   unit = F64(10).powi(exponent)
   text = shape.replace("w", "(z / 1e{exponent} - ({center.format(17)}))")
-  solver = Solver(roots.find(parse(text)), Method(kind, parse_fraction(damping)), 500)
+  found = roots.find(parse(text)) catch :too_close {
+    expect far >= 10
+    return
+  }
+
+  solver = Solver(found, Method(kind, parse_fraction(damping)), 500)
   first = parse_fraction("({center.format(17)} + {start}) * 1e{exponent}").rounded()
   :cycle(trap) = solver.follow(first).ending else {
     // Only far out can rounding hide the cycle.
