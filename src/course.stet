@@ -91,7 +91,7 @@ pub spec fn Course.ending_by_step(self, n: Int) -> Ending? {
   if @step(n).size == complex.zero and @step(n).blur == 0.0 { return :cycle(cycle.of([@guess(n)])) }
 
   trap = try @trap(n + 1)
-  if trap.width <= @error(n + 1) { :undecided(:rounding) } else { :cycle(trap) }
+  if trap.stride <= @error(n + 1) { :undecided(:rounding) } else { :cycle(trap) }
 }
 
 // How a guess that has lasted n steps ends within the limit. It's none if the limit stops it.

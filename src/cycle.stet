@@ -4,7 +4,7 @@ import ./complex { Complex }
 pub data Cycle {
   period: Int,
   anchor: Complex,  // one of its points, and the same one wherever the cycle was entered
-  width: F64,       // the length of the step that leads to the anchor
+  stride: F64,      // the length of the step that leads to the anchor
 }
 
 // These are shares of a step's length, so that a guess that's creeping along, or spiraling slowly
@@ -80,13 +80,13 @@ pub fn of(points: [Complex]) -> Cycle {
   Cycle {
     period: points.size,
     anchor,
-    width: anchor.distance(points[(first + points.size - 1) % points.size]),
+    stride: anchor.distance(points[(first + points.size - 1) % points.size]),
   }
 }
 
 // Every point has to match, since the step that leads to the anchor may be a very long one.
 pub fn Cycle.is_same(self, other: Cycle, next: fn(Complex) -> Complex) -> Bool {
-  if @period != other.period or @anchor.distance(other.anchor) > match_share * @width {
+  if @period != other.period or @anchor.distance(other.anchor) > match_share * @stride {
     return false
   }
 

@@ -390,7 +390,7 @@ fn Solver.settle(self, start: Complex, limit: StepLimit) -> Orbit {
       prove plan.has_come_back(n + 1, trap.period)
 
       // A guess that lands on a root may be left circling it at the distance of a rounding error.
-      if trap.width <= drift { return Orbit { path, ending: :undecided(:rounding) } }
+      if trap.stride <= drift { return Orbit { path, ending: :undecided(:rounding) } }
 
       end = trap.first_lap_end(path)
       prove identical(path[end - 1], plan.guess(end - 1))
