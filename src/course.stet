@@ -160,9 +160,3 @@ pub proof fn ending_stays(course: Course, n: Int, few: StepLimit, many: StepLimi
 
   if n < few { ending_stays(course, n + 1, few, many) }
 }
-
-pub proof fn stays_short(course: Course, n: Int, tight: Tolerance, loose: Tolerance) {
-  require tight <= loose
-
-  claim if course.is_short(n, tight) { course.is_short(n, loose) }
-}

@@ -229,6 +229,8 @@ fn Solver.stop_at_short_step(self, start: Complex, root: Int, tolerance: Toleran
   while path.size <= @max_steps {
     invariant identical(path[path.size - 1], plan.guess(path.size - 1))
     invariant identical(carried, plan.carried_error(path.size - 1))
+
+    // No step has been short yet, so the one that it stops at is the first.
     invariant every k in 0..path.size - 1 { not plan.is_short(k, tolerance) }
 
     z = path[path.size - 1]
@@ -448,8 +450,6 @@ pub proof fn looser_tolerance(tight: Solver, loose: Solver, start: Complex) {
   plan = tight.course(start)
   prove every n in 0..tight.max_steps {
     if plan.is_short(n, tighter) { plan.is_short(n, looser) }
-  } by {
-    course.stays_short(plan, n, tighter, looser)
   }
 }
 
