@@ -5,6 +5,8 @@
    of exactly T is under. The 1e-14 wins, as it's measured between rounded guesses. So on `x - 100` with
    T = 1e-12, 99.999999999999 takes 1 step, though its step is a hair over 1e-14 of its size. To keep
    rule 11, the only other choice is that some steps just under 1e-14 aren't short. Is this one right?
+2. A cycle's width is taken to be the greatest distance between two of its points, and not the length of
+   one step. The two only differ from period 3 on. Is that what was meant?
 
 ## Rules that must always hold
 1. A pixel that never converges is never given a root's color, however soon it's given up on.
@@ -21,7 +23,8 @@
 10. Without `--tolerance`, every report and picture is as it was before that option was added, but for
     a view that's centered on the only root, and the digits of cycles and traces.
 11. A looser tolerance never makes a guess take more steps to its root.
-12. A step of exactly T is never short, unless it's under 1e-14 of its guess's size.
+12. A step of exactly T is never short, unless it's under 1e-14 of its guess's size. README.md's limits
+    have the two cases in which rounding defeats this.
 
 ## Other rules
 - Coefficients are exact, so `z^2 - 0.2z + 0.01` has one double root, and roots that are only close

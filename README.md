@@ -90,7 +90,8 @@ does converge gets the root that it goes on to, even if its short step is far fr
   under `newton:1e-9` use them up, so that map takes minutes. A smaller `--size` helps.
 - If some root doesn't attract, as with `newton:2` and a simple root, it gets only 1,000 steps in all, or
   `--steps` if that's more. So raise `--steps` if the other roots attract very slowly.
-- A step of exactly T can still be short if rounding has taken over half of it. That takes an earlier
+- A step of exactly T can still be short in two cases. It may be a few percent over 1e-14 of its guess's
+  size, and be rounded to under that. Or rounding may have taken over half of it, which needs an earlier
   step some 1e15 times as long, or errors that have grown as much.
 
 ## What's proved
