@@ -31,14 +31,14 @@ spec fn Course.nearest_point(self, n: Int) -> Complex {
 
 pub spec fn Course.distance(self, n: Int) -> F64 { @guess(n).distance(@nearest_point(n)) }
 
-// Estimates how far rounding has taken the guess from its true path.
-pub spec fn Course.error(self, n: Int) -> F64 {
+// Estimates how far rounding has taken the guess from its true path, with room to spare.
+pub spec fn Course.cautious_error(self, n: Int) -> F64 {
   if n <= 0 { return 0.0 }
 
   share = 4.0 * F64.epsilon()
   step = @step(n - 1)
   noise = share * (@guess(n - 1).abs() + @distance(n - 1))
-  step.stretch * (@error(n - 1) + noise) + noise + share * F64(@roots.degree) * step.blur
+  step.stretch * (@cautious_error(n - 1) + noise) + noise + share * F64(@roots.degree) * step.blur
 }
 
 // It's within 1e-8 of a root, and so close that it can't leave, even allowing for its error and the
@@ -48,15 +48,15 @@ pub spec fn Course.has_arrived(self, n: Int) -> Bool {
   size = @nearest_point(n).abs()
   radius = @method.safe_radius(@roots, root)
   is_near = @distance(n) <= max(1e-8 * min(max(size, 1.0), @roots.gap(root)), 1e-12 * size)
-  (is_near or (@has_tolerance and @error(n) <= 0.01 * (@distance(n) + @roots.gap(root))))
+  (is_near or (@has_tolerance and @cautious_error(n) <= 0.01 * (@distance(n) + @roots.gap(root))))
     and @distance(n) <= radius
-    and @error(n) <= radius - @distance(n)
+    and @cautious_error(n) <= radius - @distance(n)
     and (@roots.distinct.get(root)?.is_exact == true or 4.0 * F64.epsilon() * size < radius)
 }
 
 // It's right on a root, or its error has passed 1% of the distances around it.
 pub spec fn Course.is_lost(self, n: Int) -> Bool {
-  not (@distance(n) > 0.0 and @error(n) <= 0.01 * (@distance(n) + @roots.gap(@nearest(n))))
+  not (@distance(n) > 0.0 and @cautious_error(n) <= 0.01 * (@distance(n) + @roots.gap(@nearest(n))))
 }
 
 pub spec fn landmark(n: Int) -> Int {
@@ -91,7 +91,7 @@ pub spec fn Course.ending_by_step(self, n: Int) -> Ending? {
   if @step(n).size == complex.zero and @step(n).blur == 0.0 { return :cycle(cycle.of([@guess(n)])) }
 
   trap = try @trap(n + 1)
-  if trap.stride <= @error(n + 1) { :undecided(:rounding) } else { :cycle(trap) }
+  if trap.stride <= @cautious_error(n + 1) { :undecided(:rounding) } else { :cycle(trap) }
 }
 
 // How a guess that has lasted n steps ends within the limit. It's none if the limit stops it.
@@ -110,15 +110,15 @@ spec fn Course.own_error(self, n: Int) -> F64 {
   4.0 * F64.epsilon() * F64(@roots.degree) * @step(n).blur
 }
 
-// Estimates the error that earlier steps left in the guess, with nothing to spare.
-pub spec fn Course.carried_error(self, n: Int) -> F64 {
+// Estimates the same as `cautious_error`, but with nothing to spare.
+pub spec fn Course.lean_error(self, n: Int) -> F64 {
   if n <= 0 { return 0.0 }
-  @step(n - 1).stretch * (@carried_error(n - 1) + @last_digit(n - 1)) + @own_error(n - 1)
+  @step(n - 1).stretch * (@lean_error(n - 1) + @last_digit(n - 1)) + @own_error(n - 1)
 }
 
 // Estimates how much rounding has changed the length of the step from guess n.
 spec fn Course.step_error(self, n: Int) -> F64 {
-  @step(n).sway * (@carried_error(n) + @last_digit(n)) + @own_error(n) + 0.5 * @last_digit(n)
+  @step(n).sway * (@lean_error(n) + @last_digit(n)) + @own_error(n) + 0.5 * @last_digit(n)
 }
 
 // The step from guess n is short. One from a root is 0, and one that ties with the tolerance isn't.

@@ -13,7 +13,7 @@ const return_share = 1e-9
 const match_share = 1e-5
 
 // A gap this small beside the guess itself is only rounding.
-const noise_share = 1e-12
+const negligible_gap_share = 1e-12
 
 // Returns the step whose guess the later ones are compared with. As in Brent's algorithm, it moves
 // on less and less often, so that a cycle of any period is noticed in the end.
@@ -51,7 +51,9 @@ pub fn detect(path: [Complex], landmark: Int, next: fn(Complex) -> Complex) -> C
   }
 
   // If the gap grows, the guess is only passing a cycle that repels it.
-  if not (z.distance(laps[2 * lap]) <= max(gap, noise_share * (z.abs() + stride))) { return none }
+  if not (z.distance(laps[2 * lap]) <= max(gap, negligible_gap_share * (z.abs() + stride))) {
+    return none
+  }
 
   // A guess that closes in from alternate sides comes back closer after two laps than after one.
   for period in 2..=lap {

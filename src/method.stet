@@ -18,10 +18,15 @@ pub type Method { pub readonly kind: Kind, pub readonly damping: Damping, exact_
   claim identical(@damping, @exact_damping.rounded())
 
 pub data Step {
-  size: Complex,  // The next guess is this much less.
-  stretch: F64,   // The step multiplies a small error in the guess by this.
-  sway: F64,      // That error changes the step itself by this much of it.
-  blur: F64,      // The step's own rounding errors are in proportion to this length.
+  // The next guess is this much less.
+  size: Complex,
+  // A small error e in the guess leaves an error of stretch * e in the next guess.
+  stretch: F64,
+  // It changes the step itself by sway * e. Beside a simple root, Newton's step takes the whole
+  // error back, so its sway is about 1 and its stretch about 0.
+  sway: F64,
+  // The step's own rounding errors are in proportion to this length.
+  blur: F64,
 }
 
 pub fn Method.new(kind: Kind, damping: Fraction) -> Method {

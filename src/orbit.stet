@@ -2,8 +2,9 @@
 import ./complex { Complex }
 import ./course { Course }
 import ./cycle { Cycle }
-import ./method { Method, Step }
+import ./method { Method }
 import ./roots { Roots }
+import ./rounding
 
 const highest_limit = 100_000
 
@@ -50,7 +51,6 @@ pub type Solver {
 
 // A guess is lost when rounding may have moved it by this share of the distances around it.
 const lost_share = 0.01
-const noise_share = 4.0 * F64.epsilon()
 
 // A guess that's flung far may still come back, so it's followed for as long as floats can hold it.
 // At the step limit it's far out if it's this many times farther out than it began.
@@ -60,7 +60,8 @@ const overflow_size = 1e140
 // A step that's under this share of its guess's size is short, since floats hold little more.
 const always_short_share = 1e-14
 
-// Rounding may leave a step of exactly the tolerance a little shorter, so it's scaled up by this.
+// A step ties with the tolerance if it's under it by no more than a margin. This gives the margin's
+// fixed part, which is 1e-12 of the tolerance. The rest is the step's estimated rounding error.
 const tie_factor = 1.0 + 1e-12
 
 // Any closer to a root, and working out a step would overflow.
@@ -222,13 +223,11 @@ fn Solver.stop_at_short_step(self, start: Complex, root: Int, tolerance: Toleran
     result.ending is :undecided(:out_of_steps) and result.path.size - 1 == @max_steps
   }
 
-  // `carried` is the error that earlier steps left in the guess. A margin that's too wide miscounts
-  // too, so unlike `settle`'s drift it has nothing to spare.
-  var path: List<Complex> = [start], carried = 0.0
+  var path: List<Complex> = [start], lean_error = 0.0
   spec plan = @course(start)
   while path.size <= @max_steps {
     invariant identical(path[path.size - 1], plan.guess(path.size - 1))
-    invariant identical(carried, plan.carried_error(path.size - 1))
+    invariant identical(lean_error, plan.lean_error(path.size - 1))
 
     // No step has been short yet, so the one that it stops at is the first.
     invariant every k in 0..path.size - 1 { not plan.is_short(k, tolerance) }
@@ -245,14 +244,11 @@ fn Solver.stop_at_short_step(self, start: Complex, root: Int, tolerance: Toleran
     next = z - step.size
     path.push(next)
 
-    // The guess and its root are each rounded by half of a last digit, and so is the next guess.
-    last_digit = F64.epsilon() * z.abs()
-    own = noise_share * F64(@roots.degree) * step.blur
-    error = step.sway * (carried + last_digit) + own + 0.5 * last_digit
-    prove is_short(z, next, tolerance, error) == plan.is_short(n, tolerance)
-    if is_short(z, next, tolerance, error) { return Orbit { path, ending: :root(root) } }
+    step_error = rounding.step_error(step, z, @roots.degree, lean_error)
+    prove is_short(z, next, tolerance, step_error) == plan.is_short(n, tolerance)
+    if is_short(z, next, tolerance, step_error) { return Orbit { path, ending: :root(root) } }
 
-    carried = step.stretch * (carried + last_digit) + own
+    lean_error = rounding.lean_error_after(step, z, @roots.degree, lean_error)
   }
 
   Orbit { path, ending: :undecided(:out_of_steps) }
@@ -269,9 +265,9 @@ fn looks_short(z: Complex, next: Complex, tolerance: Tolerance) -> Bool {
 
 // A step that's within its error of the tolerance is a tie, and isn't short. One under half of it
 // is never a tie, or a guess whose error has outgrown the tolerance might never stop.
-fn is_short(z: Complex, next: Complex, tolerance: Tolerance, error: F64) -> Bool {
+fn is_short(z: Complex, next: Complex, tolerance: Tolerance, step_error: F64) -> Bool {
   length = z.distance(next)
-  is_clear = 2.0 * length < tolerance or tie_factor * length + error < tolerance
+  is_clear = 2.0 * length < tolerance or tie_factor * length + step_error < tolerance
   (length < tolerance and is_clear) or length < always_short_share * z.abs()
 }
 
@@ -330,15 +326,15 @@ fn Solver.settle(self, start: Complex, limit: StepLimit) -> Orbit {
 
   var path: List<Complex> = [start], landmark = 0
 
-  // This estimates how far rounding has taken the guess from its true path. On the border between
-  // two basins the true path never converges, and only rounding would tip it into one of them.
-  var drift = 0.0
+  // On the border between two basins the true path never converges, and only rounding would tip it
+  // into one of them. So the guess's error is followed too.
+  var cautious_error = 0.0
   spec plan = @course(start)
   loop {
     invariant 1 <= path.size <= limit + 1
     invariant identical(path[..], plan.path(path.size - 1))
     invariant identical(path[path.size - 1], plan.guess(path.size - 1))
-    invariant identical(drift, plan.error(path.size - 1))
+    invariant identical(cautious_error, plan.cautious_error(path.size - 1))
     invariant every k in 0..path.size - 1 { not plan.has_arrived(k) }
     invariant landmark == course.landmark(path.size - 1)
     invariant identical(plan.ending(0, limit), plan.ending(path.size - 1, limit))
@@ -348,14 +344,17 @@ fn Solver.settle(self, start: Complex, limit: StepLimit) -> Orbit {
     distance = z.distance(@roots.distinct[nearest].at)
     spec n = path.size - 1
     prove nearest == plan.nearest(n) and identical(distance, plan.distance(n))
-    prove @has_arrived(nearest, distance, drift) == plan.has_arrived(n) by {
+    prove @has_arrived(nearest, distance, cautious_error) == plan.has_arrived(n) by {
       arrives_as_planned(self, start, n)
     }
 
-    if @has_arrived(nearest, distance, drift) { return Orbit { path, ending: :root(nearest) } }
+    if @has_arrived(nearest, distance, cautious_error) {
+      return Orbit { path, ending: :root(nearest) }
+    }
 
-    // A guess that's exactly on a root here is on one that repels, so its drift decides the rest.
-    is_reliable = distance > 0.0 and drift <= lost_share * (distance + @targets[nearest].gap)
+    // A guess that's exactly on a root here is on one that repels, so its error decides the rest.
+    is_reliable =
+      distance > 0.0 and cautious_error <= lost_share * (distance + @targets[nearest].gap)
     prove is_reliable == not plan.is_lost(n)
     if not is_reliable { return Orbit { path, ending: :undecided(:rounding) } }
     prove plan.ending_at(n) is none
@@ -377,9 +376,9 @@ fn Solver.settle(self, start: Complex, limit: StepLimit) -> Orbit {
       return Orbit { path, ending: :undecided(:ran_away) }
     }
 
-    drift = @drift_after(step, z, distance, drift)
+    cautious_error = rounding.cautious_error_after(step, z, distance, @roots.degree, cautious_error)
     path.push(next)
-    prove identical(drift, plan.error(n + 1))
+    prove identical(cautious_error, plan.cautious_error(n + 1))
     prove identical(path[..], plan.path(n + 1))
 
     if step.size == complex.zero and step.blur == 0.0 {
@@ -392,7 +391,7 @@ fn Solver.settle(self, start: Complex, limit: StepLimit) -> Orbit {
       prove plan.has_come_back(n + 1, trap.period)
 
       // A guess that lands on a root may be left circling it at the distance of a rounding error.
-      if trap.stride <= drift { return Orbit { path, ending: :undecided(:rounding) } }
+      if trap.stride <= cautious_error { return Orbit { path, ending: :undecided(:rounding) } }
 
       end = trap.first_lap_end(path)
       prove identical(path[end - 1], plan.guess(end - 1))
@@ -505,24 +504,18 @@ pub fn Solver.points(self, trap: Cycle) -> List<Complex> {
   points
 }
 
-// Carries a guess's error over a step from z, which is `distance` from the nearest root.
-fn Solver.drift_after(self, step: Step, z: Complex, distance: F64, drift: F64) -> F64 {
-  noise = noise_share * (z.abs() + distance)
-  step.stretch * (drift + noise) + noise + noise_share * F64(@roots.degree) * step.blur
-}
-
-fn Solver.has_arrived(self, root: Int, distance: F64, drift: F64) -> Bool {
+fn Solver.has_arrived(self, root: Int, distance: F64, cautious_error: F64) -> Bool {
   claim if result and @targets[root].safe_radius == 0.0 { @roots.distinct[root].is_exact }
 
   target = @targets[root]
   zero = @roots.distinct[root]
 
   // With a tolerance, all that's needed here is which root the guess will converge to.
-  is_certain = @tolerance is not none and drift <= lost_share * (distance + target.gap)
+  is_certain = @tolerance is not none and cautious_error <= lost_share * (distance + target.gap)
   (distance <= target.nearness or is_certain)
     and distance <= target.safe_radius
-    and drift <= target.safe_radius - distance
-    and (zero.is_exact or noise_share * zero.at.abs() < target.safe_radius)
+    and cautious_error <= target.safe_radius - distance
+    and (zero.is_exact or rounding.noise(zero.at.abs()) < target.safe_radius)
 }
 
 proof fn arrives_as_planned(solver: Solver, start: Complex, n: Int) {
@@ -530,7 +523,8 @@ proof fn arrives_as_planned(solver: Solver, start: Complex, n: Int) {
 
   claim {
     plan = solver.course(start)
-    solver.has_arrived(plan.nearest(n), plan.distance(n), plan.error(n)) == plan.has_arrived(n)
+    solver.has_arrived(plan.nearest(n), plan.distance(n), plan.cautious_error(n))
+      == plan.has_arrived(n)
   }
 }
 

@@ -337,7 +337,8 @@ test "a step's true error is within its estimate" (
 
   z = orbit.path[0]
   distance = z.distance(tested.roots.distinct[tested.roots.nearest(z)].at)
-  expect error <= tested.drift_after(tested.method.step(tested.roots, z), z, distance, 0.0)
+  step = tested.method.step(tested.roots, z)
+  expect error <= rounding.cautious_error_after(step, z, distance, tested.roots.degree, 0.0)
 }
 
 test "a real guess stays real, and never reaches a root that isn't, however near the line it is" (
