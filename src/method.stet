@@ -96,6 +96,8 @@ pub fn Method.step(self, roots: Roots, z: Complex) -> Step {
   }
 }
 
+pub fn Method.next(self, roots: Roots, z: Complex) -> Complex { z - @step(roots, z).size }
+
 // Newton's method divides by the slope, and Halley's multiplies by it.
 fn Method.step_at_flat_point(self) -> Step {
   match @kind {

@@ -1,4 +1,6 @@
 // Follows one starting guess until it's clear how it ends.
+part orbit/cycles
+
 import ./complex { Complex }
 import ./course { Course }
 import ./cycle { Cycle }
@@ -487,22 +489,7 @@ proof fn difference_is_real(z: Complex, step: Complex, next: Complex) {
   claim next.im == 0.0
 }
 
-pub fn find_cycle(roots: Roots, method: Method, path: [Complex], landmark: Int) -> Cycle? {
-  cycle.detect(path, landmark, z => z - method.step(roots, z).size)
-}
-
-pub fn Solver.next(self, z: Complex) -> Complex { z - @method.step(@roots, z).size }
-
-pub fn Solver.is_same_cycle(self, first: Cycle, second: Cycle) -> Bool {
-  first.is_same(second, z => @next(z))
-}
-
-// Lists a cycle's points in the order that they're visited.
-pub fn Solver.points(self, trap: Cycle) -> List<Complex> {
-  var points: List<Complex> = [trap.anchor]
-  for k in 1..trap.period { points.push(@next(points[k - 1])) }
-  points
-}
+pub fn Solver.next(self, z: Complex) -> Complex { @method.next(@roots, z) }
 
 fn Solver.has_arrived(self, root: Int, distance: F64, cautious_error: F64) -> Bool {
   claim if result and @targets[root].safe_radius == 0.0 { @roots.distinct[root].is_exact }
