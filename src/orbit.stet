@@ -1,4 +1,5 @@
-// Follows one starting guess until it's clear how it ends.
+// Follows one starting guess until it's clear how it ends. `Solver.follow` is the way in, and its
+// claims say what it does. The parts in src/orbit/ do the work.
 part orbit/settle, orbit/tolerance, orbit/cycles, orbit/guarantees
 
 import ./complex { Complex }
@@ -138,20 +139,7 @@ pub fn Solver.follow(self, start: Complex) -> Orbit {
     @roots.distinct[k].is_exact
   }
 
-  orbit = @settle(start, @max_steps)
-  proof course.ending_stays(@course(start), 0, @max_steps, @search_limit)
-  tolerance = @tolerance else return orbit
-
-  // A guess may take a short step and never converge, so that alone doesn't give it a root.
-  if orbit.ending is :root(root) { return @stop_at_short_step(start, root, tolerance) }
-
-  // Only the short step has to be within the limit, so it may take more steps to find its root.
-  was_stopped =
-    orbit.steps() == @max_steps and orbit.ending is :undecided(:out_of_steps | :ran_away)
-  if not (was_stopped and @search_limit > @max_steps) { return orbit }
-  if not @may_have_short_step(orbit.path, tolerance) { return orbit }
-
-  :root(root) = @settle(start, @search_limit).ending else return orbit
-  stopped = @stop_at_short_step(start, root, tolerance)
-  if stopped.ending is :root(_) { stopped } else { orbit }
+  settled = @settle(start, @max_steps)
+  tolerance = @tolerance else return settled
+  @recount(start, settled, tolerance)
 }

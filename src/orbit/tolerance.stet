@@ -1,4 +1,8 @@
 // Stops a guess at its first short step, as a student's program does.
+//
+// A guess may take a short step and never converge, so that alone doesn't give it a root. `settle`
+// first finds the root, and the guess is then followed again to count its steps. `is_short` is the
+// rule for a short step.
 part of orbit
 
 // A student's program stops at the first step that's shorter than this.
@@ -18,32 +22,26 @@ const on_root_distance = 1e-150
 // taken its short step is only followed for this many steps to find its root.
 const lingering_limit = 1_000
 
-// Returns how many steps in all a guess gets to find the root that its short step counts for.
-fn search_limit(roots: Roots, method: Method, max_steps: StepLimit) -> StepLimit {
-  claim result == course.search_limit(roots, method, max_steps)
-
-  if roots.distinct.all(root => method.attracts(root.multiplicity)) { return highest_limit }
-  if roots.distinct.any(root => method.attracts(root.multiplicity)) {
-    return max(max_steps, lingering_limit)
+// Counts a converging guess's steps as a student's program does. Any other stays as it settled.
+fn Solver.recount(self, start: Complex, take settled: Orbit, tolerance: Tolerance) -> Orbit {
+  proved require @tolerance is not none
+  proved require settled.path.size >= 1
+  proved require every n in 0..settled.path.size {
+    identical(settled.path[n], @course(start).guess(n))
   }
 
-  // No root attracts, so more steps would all be wasted.
-  max_steps
-}
+  proof course.ending_stays(@course(start), 0, @max_steps, @search_limit)
+  if settled.ending is :root(root) { return @stop_at_short_step(start, root, tolerance) }
 
-// This takes no steps, so it can't tell a tie from a short step.
-fn Solver.may_have_short_step(self, path: [Complex], tolerance: Tolerance) -> Bool {
-  proved require path.size == @max_steps + 1
-  proved require every n in 0..path.size { identical(path[n], @course(path[0]).guess(n)) }
-  claim if @course(path[0]).has_short_step(@max_steps, tolerance) { result }
+  // Only the short step has to be within the limit, so it may take more steps to find its root.
+  was_stopped =
+    settled.steps() == @max_steps and settled.ending is :undecided(:out_of_steps | :ran_away)
+  if not (was_stopped and @search_limit > @max_steps) { return settled }
+  if not @may_have_short_step(settled.path, tolerance) { return settled }
 
-  for n in 0..@max_steps {
-    invariant every k in 0..n { not @course(path[0]).is_short(k, tolerance) }
-
-    if @is_on_root(path[n]) or looks_short(path[n], path[n + 1], tolerance) { return true }
-  }
-
-  false
+  :root(root) = @settle(start, @search_limit).ending else return settled
+  stopped = @stop_at_short_step(start, root, tolerance)
+  if stopped.ending is :root(_) { stopped } else { settled }
 }
 
 // Follows a guess that's known to converge to `root`, as far as a student's program would.
@@ -77,7 +75,6 @@ fn Solver.stop_at_short_step(self, start: Complex, root: Int, tolerance: Toleran
     step = @method.step(@roots, z)
     next = z - step.size
     path.push(next)
-
     step_error = rounding.step_error(step, z, @roots.degree, lean_error)
     prove is_short(z, next, tolerance, step_error) == plan.is_short(n, tolerance)
     if is_short(z, next, tolerance, step_error) { return Orbit { path, ending: :root(root) } }
@@ -88,19 +85,46 @@ fn Solver.stop_at_short_step(self, start: Complex, root: Int, tolerance: Toleran
   Orbit { path, ending: :undecided(:out_of_steps) }
 }
 
-fn Solver.is_on_root(self, z: Complex) -> Bool {
-  z.distance(@roots.distinct[@roots.nearest(z)].at) <= on_root_distance
-}
-
-fn looks_short(z: Complex, next: Complex, tolerance: Tolerance) -> Bool {
-  length = z.distance(next)
-  length < tolerance or length < always_short_share * z.abs()
-}
-
 // A step that's within its error of the tolerance is a tie, and isn't short. One under half of it
 // is never a tie, or a guess whose error has outgrown the tolerance might never stop.
 fn is_short(z: Complex, next: Complex, tolerance: Tolerance, step_error: F64) -> Bool {
   length = z.distance(next)
   is_clear = 2.0 * length < tolerance or tie_factor * length + step_error < tolerance
   (length < tolerance and is_clear) or length < always_short_share * z.abs()
+}
+
+// A guess that's on a root takes a step of 0, which is short.
+fn Solver.is_on_root(self, z: Complex) -> Bool {
+  z.distance(@roots.distinct[@roots.nearest(z)].at) <= on_root_distance
+}
+
+// Returns how many steps in all a guess gets to find the root that its short step counts for.
+fn search_limit(roots: Roots, method: Method, max_steps: StepLimit) -> StepLimit {
+  claim result == course.search_limit(roots, method, max_steps)
+
+  if roots.distinct.all(root => method.attracts(root.multiplicity)) { return highest_limit }
+  if roots.distinct.any(root => method.attracts(root.multiplicity)) {
+    return max(max_steps, lingering_limit)
+  }
+
+  // No root attracts, so more steps would all be wasted.
+  max_steps
+}
+
+// This only saves time, by ruling out a long search that couldn't change the ending. It has the
+// guesses but not their errors, so it lets ties through, but it never misses a short step.
+fn Solver.may_have_short_step(self, path: [Complex], tolerance: Tolerance) -> Bool {
+  proved require path.size == @max_steps + 1
+  proved require every n in 0..path.size { identical(path[n], @course(path[0]).guess(n)) }
+  claim if @course(path[0]).has_short_step(@max_steps, tolerance) { result }
+
+  for n in 0..@max_steps {
+    invariant every k in 0..n { not @course(path[0]).is_short(k, tolerance) }
+
+    z = path[n]
+    length = z.distance(path[n + 1])
+    if @is_on_root(z) or length < tolerance or length < always_short_share * z.abs() { return true }
+  }
+
+  false
 }
