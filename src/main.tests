@@ -1,16 +1,53 @@
 // These tests run the real main on a simulated machine.
 import server/scenarios { CommandResult, read_file, run_command }
 
-fn with_tool(scene: fn()) { scenarios.run(main, autostart: false, scene) }
+with scenarios
 
-fn refusal(message: Str) -> CommandResult {
+pub fn with_tool(scene: fn()) { scenarios.run(main, autostart: false, scene) }
+
+pub fn refusal(message: Str) -> CommandResult {
   CommandResult { exit_code: 2, stderr: "which-root-wins: {message}\n" }
 }
 
-test "the report lists the roots, and counts each method's pixels" with scenarios {
+// Runs a command that has to succeed.
+pub fn report_of(arguments: Str) -> Text {
+  ran = run_command(arguments)
+  expect ran.exit_code == 0
+  ran.stdout
+}
+
+pub fn saved_picture(name: Str = "roots.svg") -> Text {
+  read_file(name) else panic("no picture was saved")
+}
+
+// Returns the end of the report for a single pixel, which is where its traces are.
+pub fn last_lines(arguments: Str, count: Size) -> Text {
+  report_of("{arguments} -s 1").lines().last_items(count).join("\n")
+}
+
+// Returns some of the report's lines, without the spaces that line up their columns.
+fn lines_where(arguments: Str, is_wanted: fn(Str) -> Bool) -> List<Text> {
+  report_of(arguments).lines().filter(is_wanted).map(line => line.words().list().join(" "))
+}
+
+pub fn root_rows(arguments: Str) -> List<Text> {
+  lines_where(arguments, line => line.starts_with("  root") and line.ends_with("%"))
+}
+
+pub fn cycle_rows(arguments: Str) -> List<Text> {
+  lines_where(arguments, line => line.starts_with("    period") or line.starts_with("    other"))
+}
+
+// Lists the rows that say why guesses are undecided, and then how each undecided trace ends.
+pub fn doubts(arguments: Str) -> List<Text> {
+  reasons = ["away", "out of steps", "rounding", "still"]
+  lines_where(arguments, line => reasons.any(reason => line.contains(reason)))
+}
+
+test "the report lists the roots, and counts each method's pixels" {
   with_tool(() => {
     // The middle column never converges, and the slope is zero at its middle pixel.
-    expect run_command("z^2-1 -s 11 -m newton -m halley:0.5").stdout == """
+    expect report_of("z^2-1 -s 11 -m newton -m halley:0.5") == """
       Roots of z^2-1
         root 1 = -1
         root 2 = 1
@@ -41,18 +78,17 @@ test "the report lists the roots, and counts each method's pixels" with scenario
   })
 }
 
-test "a repeated root is listed once, and close roots get enough digits" with scenarios {
+test "a repeated root is listed once, and close roots get enough digits" {
   with_tool(() => {
-    expect run_command("z^3-3z+2 -s 1").stdout.contains("1 = -2\n  root 2 = 1 (multiplicity 2)\n\n")
-    expect run_command("(z-1)(z-1.00000001) -s 1").stdout.contains("1 = 1\n  root 2 = 1.00000001\n")
+    expect report_of("z^3-3z+2 -s 1").contains("1 = -2\n  root 2 = 1 (multiplicity 2)\n\n")
+    expect report_of("(z-1)(z-1.00000001) -s 1").contains("1 = 1\n  root 2 = 1.00000001\n")
   })
 }
 
-test "the four largest cycles are listed, and ties go to the first from the top left"
-    with scenarios {
+test "the four largest cycles are listed, and ties go to the first from the top left" {
   with_tool(() => {
     // Each step takes z to 1/z, and the guesses are whole, so only i and -i share a cycle.
-    expect run_command("z^2-1 -m newton:2 -s 5 -c 0 -r 2.5").stdout.contains("""
+    expect report_of("z^2-1 -m newton:2 -s 5 -c 0 -r 2.5").contains("""
         cycles                               22   88.0%
           period 2: -i → i                    2    8.0%
           period 2: -2 + 2i → -0.25 - 0.25i   1    4.0%
@@ -63,8 +99,7 @@ test "the four largest cycles are listed, and ties go to the first from the top 
   })
 }
 
-test "the report gives the share of strays, and never rounds a share down to nothing"
-    with scenarios {
+test "the report gives the share of strays, and never rounds a share down to nothing" {
   with_tool(() => {
     expect last_lines("z^3-z -m newton -c 0.5 -r 1", 1)
       == "  100.0% of guesses reach a root that isn't their nearest."
@@ -72,19 +107,19 @@ test "the report gives the share of strays, and never rounds a share down to not
   })
 }
 
-test "the view widens for a trace that would be out of sight" with scenarios {
+test "the view widens for a trace that would be out of sight" {
   with_tool(() => {
-    expect run_command("z^2-1 -s 1 -t 20i").stdout.contains("center 0, radius 23,")
+    expect report_of("z^2-1 -s 1 -t 20i").contains("center 0, radius 23,")
   })
 }
 
-test "a polynomial or a point may begin with a minus" with scenarios {
+test "a polynomial or a point may begin with a minus" {
   with_tool(() => {
-    expect run_command("-z^2+1 -s 2 -c -i -r 1/4").stdout.contains("center -i, radius 0.25")
+    expect report_of("-z^2+1 -s 2 -c -i -r 1/4").contains("center -i, radius 0.25")
   })
 }
 
-test "a mistake is explained" with scenarios {
+test "a mistake is explained" {
   with_tool(() => {
     expect run_command("z^2+y")
       == refusal("can't read the polynomial \"z^2+y\" at column 5: expected a number, z, i or (")
@@ -101,11 +136,7 @@ test "a mistake is explained" with scenarios {
   })
 }
 
-fn last_lines(arguments: Str, count: Size) -> Text {
-  run_command("{arguments} -s 1").stdout.lines().last_items(count).join("\n")
-}
-
-test "a trace lists each guess, for each method" with scenarios {
+test "a trace lists each guess, for each method" {
   with_tool(() => {
     expect last_lines("z^2-2 -m newton -m halley -t 1", 7) == """
       Trace A by Newton
@@ -119,7 +150,7 @@ test "a trace lists each guess, for each method" with scenarios {
   })
 }
 
-test "a trace says how it ends" with scenarios {
+test "a trace says how it ends" {
   with_tool(() => {
     expect last_lines("z^3-z -m newton -t 0 -t 0.5", 3) == """
       Trace B by Newton
@@ -134,46 +165,37 @@ test "a trace says how it ends" with scenarios {
       == "  1 is running away after 2 steps.\n  1 → -100 → 10000"
     expect last_lines("z^2+1 -m newton -t 2 --steps 2", 2)
       == "  2 is still undecided after 2 steps.\n  2 → 0.75 → -0.291667"
-    expect run_command("z^2+1 -m newton -t 2 -s 1").stdout.contains("2 is lost to rounding after")
+    expect report_of("z^2+1 -m newton -t 2 -s 1").contains("2 is lost to rounding after")
   })
 }
 
-// Lists the rows that say why guesses are undecided, and then how each trace ends.
-fn doubts(arguments: Str) -> List<Text> {
-  ran = run_command(arguments)
-  expect ran.exit_code == 0
-  ran.stdout.lines()
-    .filter(line => ["away", "out of steps", "rounding", "still"].any(word => line.contains(word)))
-    .map(line => line.words().list().join(" "))
-}
-
-test "a guess on its way back is out of steps, and gets home with more" with scenarios {
+test "a guess on its way back is out of steps, and gets home with more" {
   with_tool(() => {
     slow = "z^20-1 -m newton -s 1 -t 0.1"
-    expect run_command(slow).stdout.contains("0.1 is still undecided after 500 steps.")
-    expect run_command("{slow} --steps 1000").stdout.contains("0.1 reaches root 20 in 800 steps")
+    expect report_of(slow).contains("0.1 is still undecided after 500 steps.")
+    expect report_of("{slow} --steps 1000").contains("0.1 reaches root 20 in 800 steps")
 
     expect doubts("z^10-1 -m newton -c 0.1 -r 0.01 -s 1 --steps 3 -t 0.1")
       == ["out of steps 1 100.0%", "0.1 is still undecided after 3 steps."]
   })
 }
 
-test "a slow guess is mid gray, and not black" with scenarios {
+test "a slow guess is mid gray, and not black" {
   with_tool(() => {
     expect doubts("z^12-1 -m newton:0.5 -c 0.02 -r 0.004 -s 2") == ["out of steps 4 100.0%"]
-    drawn = read_file("roots.svg") else panic("no picture was saved")
+    drawn = saved_picture()
     expect drawn.contains("<path fill='#8c8c8c'") and not drawn.contains("<path fill='#000000'")
   })
 }
 
-test "a guess that's flung far by its very last step is out of steps" with scenarios {
+test "a guess that's flung far by its very last step is out of steps" {
   with_tool(() => {
     expect doubts("z^3-1 -m halley -c -0.7937 -r 0.01 -s 1 --steps 1 -t -0.7937")
       == ["out of steps 1 100.0%", "-0.7937 is still undecided after 1 step."]
   })
 }
 
-test "a guess only runs away if its method pushes distant guesses farther out" with scenarios {
+test "a guess only runs away if its method pushes distant guesses farther out" {
   with_tool(() => {
     // Far out, a step multiplies a guess by -2/3 under Newton's method, and -3/2 under Halley's.
     expect doubts("z^3-1 -m newton:5 -m halley:5 -c 2 -r 0.01 -s 1 --steps 25")
@@ -193,7 +215,7 @@ test "a guess only runs away if its method pushes distant guesses farther out" w
   })
 }
 
-test "a step that divides by zero or passes 1e140 runs away under any method" with scenarios {
+test "a step that divides by zero or passes 1e140 runs away under any method" {
   with_tool(() => {
     expect doubts("z^2+1 -m newton -c 1 -r 0.01 -s 1 -t 1")
       == ["ran away 1 100.0%", "1 runs away: step 2 divides by zero or overflows."]
@@ -204,14 +226,7 @@ test "a step that divides by zero or passes 1e140 runs away under any method" wi
   })
 }
 
-fn root_rows(arguments: Str) -> List<Text> {
-  run_command(arguments).stdout
-    .lines()
-    .filter(line => line.starts_with("  root") and line.ends_with("%"))
-    .map(line => line.words().list().join(" "))
-}
-
-test "a root doesn't get the guesses that only circle it, however close they are" with scenarios {
+test "a root doesn't get the guesses that only circle it, however close they are" {
   with_tool(() => {
     // Beside the triple root, a step multiplies a guess by -0.6 - 0.8i, whose size is exactly 1.
     expect root_rows("'z^3(z-1)' -m newton:4.8+2.4i -c 0 -r 1e-20 -s 4")
@@ -219,25 +234,25 @@ test "a root doesn't get the guesses that only circle it, however close they are
   })
 }
 
-test "a root is marked if it doesn't attract, but not if it does so very slowly" with scenarios {
+test "a root is marked if it doesn't attract, but not if it does so very slowly" {
   with_tool(() => {
     expect root_rows("'z(z-1)^2' -m newton:2.5 -m newton:1e-30 -c 2 -s 1")
       == ["root 1 (doesn't attract) 0 0.0%", "root 2 1 100.0%", "root 1 0 0.0%", "root 2 0 0.0%"]
   })
 }
 
-test "the picture has a map for each method, and is the same every time" with scenarios {
+test "the picture has a map for each method, and is the same every time" {
   with_tool(() => {
     expect run_command("z^3-1 -s 8").exit_code == 0
     expect run_command("z^3-1 -s 8 -o again.svg").exit_code == 0
-    drawn = read_file("roots.svg") else panic("no picture was saved")
+    drawn = saved_picture()
     expect drawn.count("class='map'") == 3
     expect drawn.contains(">Newton, damped by 0.5<")
     expect read_file("again.svg") == drawn
   })
 }
 
-test "the methods keep their order, and are the three usual ones if none is named" with scenarios {
+test "the methods keep their order, and are the three usual ones if none is named" {
   with_tool(() => {
     (arguments, titles) = each(
       ("", "Newton; Halley; Newton, damped by 0.5"),
@@ -247,13 +262,13 @@ test "the methods keep their order, and are the three usual ones if none is name
       ),
       ("-m halley -m newton -m halley", "Halley; Newton; Halley"),
     )
-    lines = run_command("z^2-1 -s 1 {arguments}").stdout.lines()
+    lines = report_of("z^2-1 -s 1 {arguments}").lines()
     expect lines.filter(line => line.starts_with("Newton") or line.starts_with("Halley")).join("; ")
       == titles
   })
 }
 
-test "a picture that can't be saved is an error" with scenarios {
+test "a picture that can't be saved is an error" {
   with_tool(() => {
     failed = run_command("z -s 1 -o missing/roots.svg")
     expect failed.exit_code == 1
@@ -261,11 +276,11 @@ test "a picture that can't be saved is an error" with scenarios {
   })
 }
 
-test "a trace is drawn through its guesses" with scenarios {
+test "a trace is drawn through its guesses" {
   with_tool(() => {
     // The map is 480 wide for 4 units, so 0.5 is at 300 and -1 is at 120.
     expect run_command("z^3-z -m newton -s 4 -r 2 -t 0.5").exit_code == 0
-    drawn = read_file("roots.svg") else panic("no picture was saved")
+    drawn = saved_picture()
     expect drawn.contains("d='M300.0 240.0L120.0 240.0'")
     expect drawn.contains(">A: 0.5 reaches root 1 in 1 step")
   })
@@ -283,7 +298,7 @@ test "odd polynomials, factors and views give a picture or a refusal" (
   start: Pick,
   power: Pick,
   is_halley: Bool,
-) with scenarios {
+) {
   numbers = ["0", "1", "-1", "2", "i", "1+i", "1e-9", "1e-100", "1e30", "1e100-1e100i"]
   sizes = ["", "", "", "", "-r 1", "-r 3", "-r 1e-13", "-r 1e-100", "-r 1e30", "-r 1e100"]
   kind = if is_halley { "halley" } else { "newton" }
@@ -298,13 +313,12 @@ test "odd polynomials, factors and views give a picture or a refusal" (
     }
 
     expect ran.exit_code == 0
-    drawn = read_file("roots.svg") else panic("no picture was saved")
+    drawn = saved_picture()
     expect not drawn.contains("NaN") and not drawn.contains("inf")
   })
 }
 
-test "a pixel whose middle is on a border gets no root's color, wherever the center is"
-    with scenarios {
+test "a pixel whose middle is on a border gets no root's color, wherever the center is" {
   with_tool(() => {
     // The left column is on the imaginary axis.
     expect doubts("z^2-1e-8 -m newton -c 0.1 -r 0.15 -s 3")
@@ -312,34 +326,27 @@ test "a pixel whose middle is on a border gets no root's color, wherever the cen
   })
 }
 
-test "a root that repels doesn't get a pixel that's only a rounding error from it" with scenarios {
+test "a root that repels doesn't get a pixel that's only a rounding error from it" {
   with_tool(() => {
     arguments = each("z^2-2 -c 1.4142135623730951", "z^2-1+1e-17 -c 1")
     expect doubts("{arguments} -m newton:3 -s 1") == ["lost to rounding 1 100.0%"]
   })
 }
 
-test "a trace goes all the way around a cycle that has a very long step" with scenarios {
+test "a trace goes all the way around a cycle that has a very long step" {
   with_tool(() => {
     expect last_lines("z^3+1e-6z-1 -m newton:3 -t 0.5", 2).lines()[1].ends_with("0 → 3000000 → 0")
   })
 }
 
-fn cycle_rows(arguments: Str) -> List<Text> {
-  run_command(arguments).stdout
-    .lines()
-    .filter(line => line.starts_with("    period") or line.starts_with("    other"))
-    .map(line => line.words().list().join(" "))
-}
-
-test "a cycle with a very long step is listed once, with its own period" with scenarios {
+test "a cycle with a very long step is listed once, with its own period" {
   with_tool(() => {
     rows = cycle_rows("z^5+0.5z^3+iz^2+2 -m newton:5.001 -s 14 --steps 4000")
     expect rows.size == 1 and rows[0].starts_with("period 2: -111.5 + 114i → 0 ")
   })
 }
 
-test "different cycles with very long steps are listed apart" with scenarios {
+test "different cycles with very long steps are listed apart" {
   with_tool(() => {
     // Each step takes z to 1/z, so each of the four guesses has a cycle of its own.
     expect cycle_rows("z^2-1 -m newton:2 -c 0.002 -r 0.001 -s 2") == [
@@ -351,16 +358,16 @@ test "different cycles with very long steps are listed apart" with scenarios {
   })
 }
 
-test "a trace doesn't write a guess as 0 because the step to it was long" with scenarios {
+test "a trace doesn't write a guess as 0 because the step to it was long" {
   with_tool(() => {
     expect last_lines("z-1 -m newton -t 1e12", 1) == "  1000000000000 → 1 → 1"
     expect last_lines("z^2-1 -m newton:2 -t 2e6 --steps 1", 1) == "  2000000 → 5e-07"
   })
 }
 
-test "--real has one row of guesses, and its counts and shares are of those" with scenarios {
+test "--real has one row of guesses, and its counts and shares are of those" {
   with_tool(() => {
-    expect run_command("z^2-1 --real -m newton -s 5").stdout.contains("""
+    expect report_of("z^2-1 --real -m newton -s 5").contains("""
       5 real guesses, center 0, radius 1.6, at most 500 steps each
 
       Newton
@@ -371,11 +378,11 @@ test "--real has one row of guesses, and its counts and shares are of those" wit
           ran away  1   20.0%
         total       5  100.0%
       """)
-    expect run_command("z^2-1 --real -s 1").stdout.contains("\n1 real guess, center 0,")
+    expect report_of("z^2-1 --real -s 1").contains("\n1 real guess, center 0,")
   })
 }
 
-test "--real refuses whatever isn't real, however slightly" with scenarios {
+test "--real refuses whatever isn't real, however slightly" {
   with_tool(() => {
     (arguments, what) = each(
       (each("x^2+i", "ix^2-i", "x^2-1+1e-299ix", "i"), "the polynomial's coefficients"),
@@ -387,13 +394,13 @@ test "--real refuses whatever isn't real, however slightly" with scenarios {
   })
 }
 
-test "--real accepts what's real once it's multiplied out" with scenarios {
+test "--real accepts what's real once it's multiplied out" {
   with_tool(() => {
     expect run_command("(x-2i)(x+2i) --real -s 2 -c i*i -t 1+0i -m newton:-i*i").exit_code == 0
   })
 }
 
-test "with --real, a root that isn't real has that note and no other" with scenarios {
+test "with --real, a root that isn't real has that note and no other" {
   with_tool(() => {
     arguments = "'((x-1)^2+1e-18)(x+2)' -m newton:2.5 -s 1 -c -2 -r 1"
     expect root_rows("{arguments} --real") == [
@@ -405,22 +412,21 @@ test "with --real, a root that isn't real has that note and no other" with scena
   })
 }
 
-test "a root that isn't real only counts as nearer without --real" with scenarios {
+test "a root that isn't real only counts as nearer without --real" {
   with_tool(() => {
     arguments = "x^3-2x+2 -m newton -s 1 -c 0.3 -t 0.3"
-    on_line = run_command("{arguments} --real").stdout
+    on_line = report_of("{arguments} --real")
     expect on_line.contains(" 0.0% of guesses") and on_line.contains("root 1 in 13 steps.")
-    in_plane = run_command(arguments).stdout
+    in_plane = report_of(arguments)
     expect in_plane.contains("100.0% of guesses") and in_plane.contains("13 steps, though root")
   })
 }
 
-// The whole reports for --real, as the owner gave them.
-test "--real lists each method's stretches, after its line on nearest roots" with scenarios {
+test "--real lists each method's stretches, after its line on nearest roots" {
   with_tool(() => {
-    ran = run_command("'x^3 - 2x^2 - 11x + 12' --real -m newton -m halley -s 11 -c 0 -r 5.5 -t 2.5")
-    expect ran.exit_code == 0
-    expect ran.stdout == """
+    printed =
+      report_of("'x^3 - 2x^2 - 11x + 12' --real -m newton -m halley -s 11 -c 0 -r 5.5 -t 2.5")
+    expect printed == """
       Roots of x^3 - 2x^2 - 11x + 12
         root 1 = -3
         root 2 = 1
@@ -465,11 +471,9 @@ test "--real lists each method's stretches, after its line on nearest roots" wit
   })
 }
 
-test "--real lists the stretches that are in a cycle" with scenarios {
+test "--real lists the stretches that are in a cycle" {
   with_tool(() => {
-    ran = run_command("'x^3 - 2x + 2' --real -m newton -s 9 -c 0 -r 2.25 -t 0.3")
-    expect ran.exit_code == 0
-    expect ran.stdout == """
+    expect report_of("'x^3 - 2x + 2' --real -m newton -s 9 -c 0 -r 2.25 -t 0.3") == """
       Roots of x^3 - 2x + 2
         root 1 = -1.76929
         root 2 = 0.884646 - 0.589743i
@@ -501,11 +505,9 @@ test "--real lists the stretches that are in a cycle" with scenarios {
   })
 }
 
-test "--real lists the stretches that are undecided, by their reasons" with scenarios {
+test "--real lists the stretches that are undecided, by their reasons" {
   with_tool(() => {
-    ran = run_command("'x^3 - 3x + 2' --real -m newton -m halley -s 7 -c 0 -r 3.5 --steps 20")
-    expect ran.exit_code == 0
-    expect ran.stdout == """
+    expect report_of("'x^3 - 3x + 2' --real -m newton -m halley -s 7 -c 0 -r 3.5 --steps 20") == """
       Roots of x^3 - 3x + 2
         root 1 = -2
         root 2 = 1 (multiplicity 2)
@@ -543,11 +545,9 @@ test "--real lists the stretches that are undecided, by their reasons" with scen
   })
 }
 
-test "--real frames the roots as a map does, and only counts real ones as nearest" with scenarios {
+test "--real frames the roots as a map does, and only counts real ones as nearest" {
   with_tool(() => {
-    ran = run_command("'(x - 2i)(x + 2i)(x + 1)(x - 3)' --real -m newton -s 8")
-    expect ran.exit_code == 0
-    expect ran.stdout == """
+    expect report_of("'(x - 2i)(x + 2i)(x + 1)(x - 3)' --real -m newton -s 8") == """
       Roots of (x - 2i)(x + 2i)(x + 1)(x - 3)
         root 1 = -1
         root 2 = -2i
@@ -572,11 +572,9 @@ test "--real frames the roots as a map does, and only counts real ones as neares
   })
 }
 
-test "--real tells a root that's barely off the line from a real one" with scenarios {
+test "--real tells a root that's barely off the line from a real one" {
   with_tool(() => {
-    ran = run_command("'((x - 1)^2 + 1e-18)(x + 2)' --real -m newton:2.5 -s 1 -c -2 -r 1")
-    expect ran.exit_code == 0
-    expect ran.stdout == """
+    expect report_of("'((x - 1)^2 + 1e-18)(x + 2)' --real -m newton:2.5 -s 1 -c -2 -r 1") == """
       Roots of ((x - 1)^2 + 1e-18)(x + 2)
         root 1 = -2
         root 2 = 1 - 1e-09i
@@ -598,11 +596,9 @@ test "--real tells a root that's barely off the line from a real one" with scena
   })
 }
 
-test "--real lists the 20 longest stretches, and counts the rest" with scenarios {
+test "--real lists the 20 longest stretches, and counts the rest" {
   with_tool(() => {
-    ran = run_command("'(x-1)(x-2)(x-3)(x-4)(x-5)(x-6)' --real -m newton -s 250")
-    expect ran.exit_code == 0
-    expect ran.stdout == """
+    expect report_of("'(x-1)(x-2)(x-3)(x-4)(x-5)(x-6)' --real -m newton -s 250") == """
       Roots of (x-1)(x-2)(x-3)(x-4)(x-5)(x-6)
         root 1 = 1
         root 2 = 2
@@ -650,7 +646,7 @@ test "--real lists the 20 longest stretches, and counts the rest" with scenarios
   })
 }
 
-test "20 stretches are all listed, and a 21st is counted" with scenarios {
+test "20 stretches are all listed, and a 21st is counted" {
   with_tool(() => {
     // Each guess is on a root of its own.
     (count, end) = each((20, ""), (21, "  and 1 other stretch\n"))
@@ -669,7 +665,7 @@ test "with --real, odd polynomials, factors and views give a graph or a refusal"
   start: Pick,
   power: Pick,
   is_halley: Bool,
-) with scenarios {
+) {
   numbers = ["0", "1", "-1", "2", "1/3", "-1e-50", "1e-9", "1e-100", "1e30", "-1e100"]
   sizes = ["", "", "", "-r 1e-15", "-r 1", "-r 3", "-r 1e-13", "-r 1e-100", "-r 1e30", "-r 1e100"]
   kind = if is_halley { "halley" } else { "newton" }
@@ -687,19 +683,16 @@ test "with --real, odd polynomials, factors and views give a graph or a refusal"
     }
 
     expect ran.exit_code == 0
-    drawn = read_file("roots.svg") else panic("no picture was saved")
+    drawn = saved_picture()
     expect not drawn.contains("NaN") and not drawn.contains("inf")
     expect drawn.contains("class='curve' d='M") and drawn.count("M0 0h-5") >= 2
   })
 }
 
-// The whole reports for --tolerance, as the owner gave them.
-test "--tolerance gives each method the steps that a student's program counts" with scenarios {
+test "--tolerance gives each method the steps that a student's program counts" {
   with_tool(() => {
     problem = "'x^2 - 2' --real -m newton -m halley -m newton:0.5"
-    ran = run_command("{problem} -s 4 -c 0 -r 4 -t 1 --tolerance 0.01")
-    expect ran.exit_code == 0
-    expect ran.stdout == """
+    expect report_of("{problem} -s 4 -c 0 -r 4 -t 1 --tolerance 0.01") == """
       Roots of x^2 - 2
         root 1 = -1.41421
         root 2 = 1.41421
@@ -752,12 +745,10 @@ test "--tolerance gives each method the steps that a student's program counts" w
   })
 }
 
-test "with --tolerance, a guess on a root takes one more step" with scenarios {
+test "with --tolerance, a guess on a root takes one more step" {
   with_tool(() => {
     problem = "'x^3 - 2x^2 - 11x + 12' --real -m newton"
-    ran = run_command("{problem} -s 11 -c 0 -r 5.5 -t 2.5 -t 1 --tolerance 1e-12")
-    expect ran.exit_code == 0
-    expect ran.stdout == """
+    expect report_of("{problem} -s 11 -c 0 -r 5.5 -t 2.5 -t 1 --tolerance 1e-12") == """
       Roots of x^3 - 2x^2 - 11x + 12
         root 1 = -3
         root 2 = 1
@@ -790,12 +781,10 @@ test "with --tolerance, a guess on a root takes one more step" with scenarios {
   })
 }
 
-test "with --tolerance, the last step that's allowed may be the short one" with scenarios {
+test "with --tolerance, the last step that's allowed may be the short one" {
   with_tool(() => {
     problem = "'x^3 - 3x + 2' --real -m newton"
-    ran = run_command("{problem} -s 7 -c 0 -r 3.5 --steps 11 -t 2 -t 3 --tolerance 0.001")
-    expect ran.exit_code == 0
-    expect ran.stdout == """
+    expect report_of("{problem} -s 7 -c 0 -r 3.5 --steps 11 -t 2 -t 3 --tolerance 0.001") == """
       Roots of x^3 - 3x + 2
         root 1 = -2
         root 2 = 1 (multiplicity 2)
@@ -830,12 +819,11 @@ test "with --tolerance, the last step that's allowed may be the short one" with 
   })
 }
 
-test "with --tolerance, a guess that's at its root without a short step is out of steps"
-    with scenarios {
+test "with --tolerance, a guess that's at its root without a short step is out of steps" {
   with_tool(() => {
-    ran = run_command("'x^2 - 2' --real -m newton -s 3 -c 1 -r 1.5 --steps 4 -t 1 --tolerance 1e-6")
-    expect ran.exit_code == 0
-    expect ran.stdout == """
+    printed =
+      report_of("'x^2 - 2' --real -m newton -s 3 -c 1 -r 1.5 --steps 4 -t 1 --tolerance 1e-6")
+    expect printed == """
       Roots of x^2 - 2
         root 1 = -1.41421
         root 2 = 1.41421
@@ -862,11 +850,10 @@ test "with --tolerance, a guess that's at its root without a short step is out o
   })
 }
 
-test "--tolerance goes for maps too, and leaves their cycles alone" with scenarios {
+test "--tolerance goes for maps too, and leaves their cycles alone" {
   with_tool(() => {
-    ran = run_command("'z^3 - 2z + 2' -m newton -s 5 -c 0 -r 2.5 -t 1+i -t 0 --tolerance 0.01")
-    expect ran.exit_code == 0
-    expect ran.stdout == """
+    printed = report_of("'z^3 - 2z + 2' -m newton -s 5 -c 0 -r 2.5 -t 1+i -t 0 --tolerance 0.01")
+    expect printed == """
       Roots of z^3 - 2z + 2
         root 1 = -1.76929
         root 2 = 0.884646 - 0.589743i
@@ -896,11 +883,9 @@ test "--tolerance goes for maps too, and leaves their cycles alone" with scenari
   })
 }
 
-test "a step of exactly --tolerance isn't short enough" with scenarios {
+test "a step of exactly --tolerance isn't short enough" {
   with_tool(() => {
-    ran = run_command("'x - 3' --real -m newton:0.5 -s 1 -c 4 -r 1 -t 4 --tolerance 0.0625")
-    expect ran.exit_code == 0
-    expect ran.stdout == """
+    expect report_of("'x - 3' --real -m newton:0.5 -s 1 -c 4 -r 1 -t 4 --tolerance 0.0625") == """
       Roots of x - 3
         root 1 = 3
 
@@ -922,12 +907,10 @@ test "a step of exactly --tolerance isn't short enough" with scenarios {
   })
 }
 
-test "a --tolerance that's finer than a float still stops a guess" with scenarios {
+test "a --tolerance that's finer than a float still stops a guess" {
   with_tool(() => {
     problem = "'x^2 - 2e12' --real -m newton -m newton:0.5"
-    ran = run_command("{problem} -s 1 -c 2000000 -r 1000000 --tolerance 1e-12")
-    expect ran.exit_code == 0
-    expect ran.stdout == """
+    expect report_of("{problem} -s 1 -c 2000000 -r 1000000 --tolerance 1e-12") == """
       Roots of x^2 - 2e12
         root 1 = -1.41421e+06
         root 2 = 1.41421e+06
@@ -956,7 +939,7 @@ test "a --tolerance that's finer than a float still stops a guess" with scenario
   })
 }
 
-test "--tolerance is refused unless it's real, and from 1e-12 to 0.1" with scenarios {
+test "--tolerance is refused unless it's real, and from 1e-12 to 0.1" {
   with_tool(() => {
     for text in ["0", "-0.01", "1", "0.1+1e-30", "1e-12-1e-40", "1e-200", "0.01i", "0.01+1e-299i"] {
       expect run_command("x^2-2 --tolerance {text}")
@@ -969,25 +952,23 @@ test "--tolerance is refused unless it's real, and from 1e-12 to 0.1" with scena
     }
 
     expect read_file("roots.svg") is none
-    expect run_command("--help").stdout.contains("--tolerance T")
+    expect report_of("--help").contains("--tolerance T")
   })
 }
 
-test "the setting ends with the tolerance, in the report and in the picture" with scenarios {
+test "the setting ends with the tolerance, in the report and in the picture" {
   with_tool(() => {
     (typed, written) = each(("0.1", "0.1"), ("1/10^12", "1e-12"), ("1/30", "0.0333333"))
     ran = run_command("x^2-2 -s 1 {each("", "--real")} --tolerance {typed}")
-    drawn = read_file("roots.svg") else panic("no picture was saved")
+    drawn = saved_picture()
     expect ran.stdout.contains("steps each, tolerance {written}\n")
     expect drawn.contains("steps each, tolerance {written}</text>")
   })
 }
 
-test "a step of exactly --tolerance isn't short beside a large root either" with scenarios {
+test "a step of exactly --tolerance isn't short beside a large root either" {
   with_tool(() => {
-    ran = run_command("'(x - 10)^2' --real -m newton -s 1 -c 10.0016 -r 1 --tolerance 0.0001")
-    expect ran.exit_code == 0
-    expect ran.stdout == """
+    expect report_of("'(x - 10)^2' --real -m newton -s 1 -c 10.0016 -r 1 --tolerance 0.0001") == """
       Roots of (x - 10)^2
         root 1 = 10 (multiplicity 2)
 
@@ -1005,14 +986,12 @@ test "a step of exactly --tolerance isn't short beside a large root either" with
   })
 }
 
-test "a step of exactly --tolerance isn't short from either side, but one just under it is"
-    with scenarios {
+test "a step of exactly --tolerance isn't short from either side, but one just under it is" {
   with_tool(() => {
-    ran = run_command(
+    printed = report_of(
       "'x - 5' --real -m newton -s 3 -c 5 -r 0.000015 -t 5.00001 -t 5.00000999 --tolerance 1e-5"
     )
-    expect ran.exit_code == 0
-    expect ran.stdout == """
+    expect printed == """
       Roots of x - 5
         root 1 = 5
 
@@ -1038,11 +1017,9 @@ test "a step of exactly --tolerance isn't short from either side, but one just u
   })
 }
 
-test "a view that's centered on the only root gets its usual radius" with scenarios {
+test "a view that's centered on the only root gets its usual radius" {
   with_tool(() => {
-    ran = run_command("'(z - 1 - 0.1i)^3' -m newton -m halley -s 4 --center 1+0.1i")
-    expect ran.exit_code == 0
-    expect ran.stdout == """
+    expect report_of("'(z - 1 - 0.1i)^3' -m newton -m halley -s 4 --center 1+0.1i") == """
       Roots of (z - 1 - 0.1i)^3
         root 1 = 1 + 0.1i (multiplicity 3)
 
@@ -1066,19 +1043,18 @@ test "a view that's centered on the only root gets its usual radius" with scenar
   })
 }
 
-test "a center on the only root is only refused with a radius that's too small" with scenarios {
+test "a center on the only root is only refused with a radius that's too small" {
   with_tool(() => {
-    expect run_command("z-2-0.3i -c 2+0.3i -s 4").stdout.contains("center 2 + 0.3i, radius 3.2,")
+    expect report_of("z-2-0.3i -c 2+0.3i -s 4").contains("center 2 + 0.3i, radius 3.2,")
     expect run_command("z-2-0.3i -c 2+0.3i -s 4 -r 1e-16")
       == refusal("the pixels are too close together for floating point; raise --radius")
   })
 }
 
-test "close roots that are within the limit get their maps" with scenarios {
+test "close roots that are within the limit get their maps" {
   with_tool(() => {
-    ran = run_command("'(x - 3.99999999)(x - 4.00000001)(x + 4)' --real -m newton -s 6 -c 0 -r 6")
-    expect ran.exit_code == 0
-    expect ran.stdout == """
+    printed = report_of("'(x - 3.99999999)(x - 4.00000001)(x + 4)' --real -m newton -s 6 -c 0 -r 6")
+    expect printed == """
       Roots of (x - 3.99999999)(x - 4.00000001)(x + 4)
         root 1 = -4
         root 2 = 3.99999999
@@ -1103,11 +1079,9 @@ test "close roots that are within the limit get their maps" with scenarios {
   })
 }
 
-test "a double root that's nudged apart gets its maps" with scenarios {
+test "a double root that's nudged apart gets its maps" {
   with_tool(() => {
-    ran = run_command("'(x - 2)^2 (x + 2) - 1e-18' --real -m newton -s 2 -c 2 -r 2")
-    expect ran.exit_code == 0
-    expect ran.stdout == """
+    expect report_of("'(x - 2)^2 (x + 2) - 1e-18' --real -m newton -s 2 -c 2 -r 2") == """
       Roots of (x - 2)^2 (x + 2) - 1e-18
         root 1 = -2
         root 2 = 1.9999999995
@@ -1130,11 +1104,9 @@ test "a double root that's nudged apart gets its maps" with scenarios {
   })
 }
 
-test "a cycle that's far from 0 is listed to the fourth digit of its width" with scenarios {
+test "a cycle that's far from 0 is listed to the fourth digit of its width" {
   with_tool(() => {
-    ran = run_command("'(z - 1000)^3 - 2(z - 1000) + 2' -m halley:2+0.5i -s 1 -c 1000 -r 1")
-    expect ran.exit_code == 0
-    expect ran.stdout == """
+    expect report_of("'(z - 1000)^3 - 2(z - 1000) + 2' -m halley:2+0.5i -s 1 -c 1000 -r 1") == """
       Roots of (z - 1000)^3 - 2(z - 1000) + 2
         root 1 = 998.231
         root 2 = 1000.88 - 0.59i
@@ -1156,11 +1128,9 @@ test "a cycle that's far from 0 is listed to the fourth digit of its width" with
   })
 }
 
-test "a guess that's flung far is written without its rounding errors" with scenarios {
+test "a guess that's flung far is written without its rounding errors" {
   with_tool(() => {
-    ran = run_command("'z^20 - 1' -m newton -s 1 -c 1 -r 1 -t 0.1 --steps 4")
-    expect ran.exit_code == 0
-    expect ran.stdout == """
+    expect report_of("'z^20 - 1' -m newton -s 1 -c 1 -r 1 -t 0.1 --steps 4") == """
       Roots of z^20 - 1
         root 1 = -1
         root 2 = -0.951057 - 0.309017i
@@ -1219,7 +1189,7 @@ test "a guess that's flung far is written without its rounding errors" with scen
   })
 }
 
-test "period 1 and the start in a verdict keep 15 digits, but the path has 13" with scenarios {
+test "period 1 and the start in a verdict keep 15 digits, but the path has 13" {
   with_tool(() => {
     expect last_lines("(z-1/3)^2-1e-20 -m halley -t 1/3", 2) == """
         0.333333333333333 circles forever, with period 1: 0.333333333333333.
