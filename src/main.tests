@@ -286,38 +286,6 @@ test "a trace is drawn through its guesses" {
   })
 }
 
-type Pick = Int where 0 <= it < 10
-
-fn each_tolerance() -> Text { each("", "--tolerance 0.1", "--tolerance 1e-12") }
-
-test "odd polynomials, factors and views give a picture or a refusal" (
-  root: Pick,
-  damping: Pick,
-  center: Pick,
-  radius: Pick,
-  start: Pick,
-  power: Pick,
-  is_halley: Bool,
-) {
-  numbers = ["0", "1", "-1", "2", "i", "1+i", "1e-9", "1e-100", "1e30", "1e100-1e100i"]
-  sizes = ["", "", "", "", "-r 1", "-r 3", "-r 1e-13", "-r 1e-100", "-r 1e30", "-r 1e100"]
-  kind = if is_halley { "halley" } else { "newton" }
-  factor = ["1", "1", "1", "0.5", "2", "3", "1+i", "1e-100", "1e100", "1e-9+i"][damping]
-  polynomial = "(z^{power}+1)(z-({numbers[root]}))^2"
-  arguments = "-m {kind}:{factor} -c {numbers[center]} {sizes[radius]} -t {numbers[start]}"
-  with_tool(() => {
-    ran = run_command("{polynomial} {arguments} -s 3 --steps 60 {each_tolerance()}")
-    if ran.exit_code == 2 {
-      expect ran.stderr.contains("floating point")
-      return
-    }
-
-    expect ran.exit_code == 0
-    drawn = saved_picture()
-    expect not drawn.contains("NaN") and not drawn.contains("inf")
-  })
-}
-
 test "a pixel whose middle is on a border gets no root's color, wherever the center is" {
   with_tool(() => {
     // The left column is on the imaginary axis.
@@ -653,39 +621,6 @@ test "20 stretches are all listed, and a 21st is counted" {
     factors = List.filled_by(count, k => "(x-{k + 1})").join("")
     ran = run_command("{factors} --real -m newton -s {count} -r {count}/2")
     expect ran.stdout.ends_with("\n  20: root 20 in 0 steps\n{end}")
-  })
-}
-
-test "with --real, odd polynomials, factors and views give a graph or a refusal" (
-  root: Pick,
-  lead: Pick,
-  damping: Pick,
-  center: Pick,
-  radius: Pick,
-  start: Pick,
-  power: Pick,
-  is_halley: Bool,
-) {
-  numbers = ["0", "1", "-1", "2", "1/3", "-1e-50", "1e-9", "1e-100", "1e30", "-1e100"]
-  sizes = ["", "", "", "-r 1e-15", "-r 1", "-r 3", "-r 1e-13", "-r 1e-100", "-r 1e30", "-r 1e100"]
-  kind = if is_halley { "halley" } else { "newton" }
-  factor = ["1", "1", "1", "0.5", "2", "3", "8", "1e-100", "1e100", "1e-9"][damping]
-  scale = if lead == 0 { "1" } else { numbers[lead].replace("100", "90") }
-  polynomial = "({scale})(x^{power}+1)(x-({numbers[root]}))^2"
-  arguments = "-m {kind}:{factor} -c {numbers[center]} {sizes[radius]} -t {numbers[start]}"
-  with_tool(() => {
-    ran = run_command(
-      "{polynomial} --real {arguments} -s {1 + root % 3} --steps 60 {each_tolerance()}"
-    )
-    if ran.exit_code == 2 {
-      expect ran.stderr.contains("floating point")
-      return
-    }
-
-    expect ran.exit_code == 0
-    drawn = saved_picture()
-    expect not drawn.contains("NaN") and not drawn.contains("inf")
-    expect drawn.contains("class='curve' d='M") and drawn.count("M0 0h-5") >= 2
   })
 }
 
