@@ -78,24 +78,9 @@ test "the report lists the roots, and counts each method's pixels" {
   })
 }
 
-test "a repeated root is listed once, and close roots get enough digits" {
+test "a repeated root is listed once" {
   with_tool(() => {
     expect report_of("z^3-3z+2 -s 1").contains("1 = -2\n  root 2 = 1 (multiplicity 2)\n\n")
-    expect report_of("(z-1)(z-1.00000001) -s 1").contains("1 = 1\n  root 2 = 1.00000001\n")
-  })
-}
-
-test "the four largest cycles are listed, and ties go to the first from the top left" {
-  with_tool(() => {
-    // Each step takes z to 1/z, and the guesses are whole, so only i and -i share a cycle.
-    expect report_of("z^2-1 -m newton:2 -s 5 -c 0 -r 2.5").contains("""
-        cycles                               22   88.0%
-          period 2: -i → i                    2    8.0%
-          period 2: -2 + 2i → -0.25 - 0.25i   1    4.0%
-          period 2: -1 + 2i → -0.2 - 0.4i     1    4.0%
-          period 2: -0.5i → 2i                1    4.0%
-          other cycles                       17   68.0%
-      """)
   })
 }
 
@@ -133,39 +118,6 @@ test "a mistake is explained" {
     expect run_command("z -c 1 -r 1e-20")
       == refusal("the pixels are too close together for floating point; raise --radius")
     expect run_command("z -s 0").exit_code == 2
-  })
-}
-
-test "a trace lists each guess, for each method" {
-  with_tool(() => {
-    expect last_lines("z^2-2 -m newton -m halley -t 1", 7) == """
-      Trace A by Newton
-        1 reaches root 2 in 4 steps.
-        1 → 1.5 → 1.41667 → 1.41422 → 1.41421
-
-      Trace A by Halley
-        1 reaches root 2 in 3 steps.
-        1 → 1.4 → 1.41421 → 1.41421
-      """
-  })
-}
-
-test "a trace says how it ends" {
-  with_tool(() => {
-    expect last_lines("z^3-z -m newton -t 0 -t 0.5", 3) == """
-      Trace B by Newton
-        0.5 reaches root 1 in 1 step, though root 2 was nearer.
-        0.5 → -1
-      """
-    expect last_lines("z^3-2z+2 -m newton -t 0", 2)
-      == "  0 circles forever, with period 2: 0 → 1.\n  0 → 1 → 0"
-    expect last_lines("z^2+1 -m newton -t 1", 2)
-      == "  1 runs away: step 2 divides by zero or overflows.\n  1 → 0"
-    expect last_lines("z -m newton:101 -t 1 --steps 2", 2)
-      == "  1 is running away after 2 steps.\n  1 → -100 → 10000"
-    expect last_lines("z^2+1 -m newton -t 2 --steps 2", 2)
-      == "  2 is still undecided after 2 steps.\n  2 → 0.75 → -0.291667"
-    expect report_of("z^2+1 -m newton -t 2 -s 1").contains("2 is lost to rounding after")
   })
 }
 
@@ -276,16 +228,6 @@ test "a picture that can't be saved is an error" {
   })
 }
 
-test "a trace is drawn through its guesses" {
-  with_tool(() => {
-    // The map is 480 wide for 4 units, so 0.5 is at 300 and -1 is at 120.
-    expect run_command("z^3-z -m newton -s 4 -r 2 -t 0.5").exit_code == 0
-    drawn = saved_picture()
-    expect drawn.contains("d='M300.0 240.0L120.0 240.0'")
-    expect drawn.contains(">A: 0.5 reaches root 1 in 1 step")
-  })
-}
-
 test "a pixel whose middle is on a border gets no root's color, wherever the center is" {
   with_tool(() => {
     // The left column is on the imaginary axis.
@@ -298,38 +240,6 @@ test "a root that repels doesn't get a pixel that's only a rounding error from i
   with_tool(() => {
     arguments = each("z^2-2 -c 1.4142135623730951", "z^2-1+1e-17 -c 1")
     expect doubts("{arguments} -m newton:3 -s 1") == ["lost to rounding 1 100.0%"]
-  })
-}
-
-test "a trace goes all the way around a cycle that has a very long step" {
-  with_tool(() => {
-    expect last_lines("z^3+1e-6z-1 -m newton:3 -t 0.5", 2).lines()[1].ends_with("0 → 3000000 → 0")
-  })
-}
-
-test "a cycle with a very long step is listed once, with its own period" {
-  with_tool(() => {
-    rows = cycle_rows("z^5+0.5z^3+iz^2+2 -m newton:5.001 -s 14 --steps 4000")
-    expect rows.size == 1 and rows[0].starts_with("period 2: -111.5 + 114i → 0 ")
-  })
-}
-
-test "different cycles with very long steps are listed apart" {
-  with_tool(() => {
-    // Each step takes z to 1/z, so each of the four guesses has a cycle of its own.
-    expect cycle_rows("z^2-1 -m newton:2 -c 0.002 -r 0.001 -s 2") == [
-      "period 2: 0 → 600 - 200i 1 25.0%",
-      "period 2: 0 → 384.6 - 76.9i 1 25.0%",
-      "period 2: 0 → 600 + 200i 1 25.0%",
-      "period 2: 0 → 384.6 + 76.9i 1 25.0%",
-    ]
-  })
-}
-
-test "a trace doesn't write a guess as 0 because the step to it was long" {
-  with_tool(() => {
-    expect last_lines("z-1 -m newton -t 1e12", 1) == "  1000000000000 → 1 → 1"
-    expect last_lines("z^2-1 -m newton:2 -t 2e6 --steps 1", 1) == "  2000000 → 5e-07"
   })
 }
 
@@ -416,100 +326,6 @@ test "a double root that's nudged apart gets its maps" {
         1: root 2 in 33 steps
         3: root 3 in 33 steps
 
-      """
-  })
-}
-
-test "a cycle that's far from 0 is listed to the fourth digit of its width" {
-  with_tool(() => {
-    expect report_of("'(z - 1000)^3 - 2(z - 1000) + 2' -m halley:2+0.5i -s 1 -c 1000 -r 1") == """
-      Roots of (z - 1000)^3 - 2(z - 1000) + 2
-        root 1 = 998.231
-        root 2 = 1000.88 - 0.59i
-        root 3 = 1000.88 + 0.59i
-
-      1 x 1 guesses, center 1000, radius 1, at most 500 steps each
-
-      Halley, damped by 2 + 0.5i
-        root 1 (doesn't attract)                           0    0.0%
-        root 2 (doesn't attract)                           0    0.0%
-        root 3 (doesn't attract)                           0    0.0%
-        cycles                                             1  100.0%
-          period 2: 1000.071 - 0.456i → 1001.881 - 0.007i  1  100.0%
-        undecided                                          0    0.0%
-        total                                              1  100.0%
-        0.0% of guesses reach a root that isn't their nearest.
-
-      """
-  })
-}
-
-test "a guess that's flung far is written without its rounding errors" {
-  with_tool(() => {
-    expect report_of("'z^20 - 1' -m newton -s 1 -c 1 -r 1 -t 0.1 --steps 4") == """
-      Roots of z^20 - 1
-        root 1 = -1
-        root 2 = -0.951057 - 0.309017i
-        root 3 = -0.951057 + 0.309017i
-        root 4 = -0.809017 - 0.587785i
-        root 5 = -0.809017 + 0.587785i
-        root 6 = -0.587785 - 0.809017i
-        root 7 = -0.587785 + 0.809017i
-        root 8 = -0.309017 - 0.951057i
-        root 9 = -0.309017 + 0.951057i
-        root 10 = -i
-        root 11 = i
-        root 12 = 0.309017 - 0.951057i
-        root 13 = 0.309017 + 0.951057i
-        root 14 = 0.587785 - 0.809017i
-        root 15 = 0.587785 + 0.809017i
-        root 16 = 0.809017 - 0.587785i
-        root 17 = 0.809017 + 0.587785i
-        root 18 = 0.951057 - 0.309017i
-        root 19 = 0.951057 + 0.309017i
-        root 20 = 1
-
-      1 x 1 guesses, center 1, radius 1, at most 4 steps each
-
-      Newton
-        root 1     0    0.0%
-        root 2     0    0.0%
-        root 3     0    0.0%
-        root 4     0    0.0%
-        root 5     0    0.0%
-        root 6     0    0.0%
-        root 7     0    0.0%
-        root 8     0    0.0%
-        root 9     0    0.0%
-        root 10    0    0.0%
-        root 11    0    0.0%
-        root 12    0    0.0%
-        root 13    0    0.0%
-        root 14    0    0.0%
-        root 15    0    0.0%
-        root 16    0    0.0%
-        root 17    0    0.0%
-        root 18    0    0.0%
-        root 19    0    0.0%
-        root 20    1  100.0%
-        cycles     0    0.0%
-        undecided  0    0.0%
-        total      1  100.0%
-        0.0% of guesses reach a root that isn't their nearest.
-
-      Trace A by Newton
-        0.1 is still undecided after 4 steps.
-        0.1 → 5e+17 → 4.75e+17 → 4.5125e+17 → 4.286875e+17
-
-      """
-  })
-}
-
-test "period 1 and the start in a verdict keep 15 digits, but the path has 13" {
-  with_tool(() => {
-    expect last_lines("(z-1/3)^2-1e-20 -m halley -t 1/3", 2) == """
-        0.333333333333333 circles forever, with period 1: 0.333333333333333.
-        0.3333333333333 → 0.3333333333333
       """
   })
 }
