@@ -95,10 +95,18 @@ test "the methods keep their order, and are the three usual ones if none is name
   })
 }
 
-test "a picture that can't be saved is an error" {
+test "the picture is SVG whatever its name" {
   with_tool(() => {
-    failed = run_command("z -s 1 -o missing/roots.svg")
-    expect failed.exit_code == 1
+    expect report_of("z -s 1 -o a.ppm") == report_of("z -s 1")
+    expect saved_picture("a.ppm").starts_with("<svg ") and saved_picture("a.ppm") == saved_picture()
+  })
+}
+
+test "a picture that can't be saved is an error, and nothing is printed or saved" {
+  with_tool(() => {
+    failed = run_command("{each("z", "'z^2 - 1'")} -s 1 -o missing/roots.svg")
+    expect failed.exit_code == 1 and failed.stdout == ""
     expect failed.stderr.contains("can't save the picture")
+    expect read_file("missing/roots.svg") is none and read_file("roots.svg") is none
   })
 }

@@ -42,3 +42,29 @@ test "a trace goes all the way around a cycle that has a very long step" {
     expect last_lines("z^3+1e-6z-1 -m newton:3 -t 0.5", 2).lines()[1].ends_with("0 → 3000000 → 0")
   })
 }
+
+test "the cycles past the fourth are counted together" {
+  with_tool(() => {
+    expect report_of("'z^2 - 1' -m newton:2 -s 3 -c 3+2i -r 1.5") == """
+      Roots of z^2 - 1
+        root 1 = -1
+        root 2 = 1
+
+      3 x 3 guesses, center 3 + 2i, radius 1.5, at most 500 steps each
+
+      Newton, damped by 2
+        root 1 (doesn't attract)             0    0.0%
+        root 2 (doesn't attract)             0    0.0%
+        cycles                               9  100.0%
+          period 2: 0.154 - 0.231i → 2 + 3i  1   11.1%
+          period 2: 0.167 - 0.167i → 3 + 3i  1   11.1%
+          period 2: 0.16 - 0.12i → 4 + 3i    1   11.1%
+          period 2: 0.25 - 0.25i → 2 + 2i    1   11.1%
+          other cycles                       5   55.6%
+        undecided                            0    0.0%
+        total                                9  100.0%
+        0.0% of guesses reach a root that isn't their nearest.
+
+      """
+  })
+}

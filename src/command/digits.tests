@@ -110,3 +110,35 @@ test "a guess that's flung far is written without its rounding errors" {
       """
   })
 }
+
+test "a cycle's width is the greatest distance between two of its points, and not a step" {
+  with_tool(() => {
+    expect report_of("z -m newton:1+i -s 1 -c 1 -r 1 -t 0.5123456+0.2345678i") == """
+      Roots of z
+        root 1 = 0
+
+      1 x 1 guesses, center 1, radius 1, at most 500 steps each
+
+      Newton, damped by 1 + i
+        root 1 (doesn't attract)     0    0.0%
+        cycles                       1  100.0%
+          period 4: -1 → i → 1 → -i  1  100.0%
+        undecided                    0    0.0%
+        total                        1  100.0%
+        0.0% of guesses reach a root that isn't their nearest.
+
+      Trace A by Newton, damped by 1 + i
+        0.5123456 + 0.2345678i circles forever, with period 4: -0.512 - 0.235i → -0.235 + 0.512i → 0.512 + 0.235i → 0.235 - 0.512i.
+        0.512346 + 0.234568i → 0.234568 - 0.512346i → -0.512346 - 0.234568i → -0.234568 + 0.512346i
+        → 0.512346 + 0.234568i
+
+      """
+  })
+}
+
+test "a path has six digits, however small the tolerance is" {
+  with_tool(() => {
+    expect last_lines("z^2-2 -m newton -t 1 --tolerance 1e-12", 1)
+      == "  1 → 1.5 → 1.41667 → 1.41422 → 1.41421 → 1.41421 → 1.41421"
+  })
+}

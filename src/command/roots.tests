@@ -84,3 +84,28 @@ test "a root that repels doesn't get a pixel that's only a rounding error from i
     expect doubts("{arguments} -m newton:3 -s 1") == ["lost to rounding 1 100.0%"]
   })
 }
+
+test "z and x are one variable" {
+  with_tool(() => {
+    expect report_of("'z^2 + x' -m newton -s 2 -t 5") == """
+      Roots of z^2 + x
+        root 1 = -1
+        root 2 = 0
+
+      2 x 2 guesses, center -0.5, radius 6.3, at most 500 steps each
+
+      Newton
+        root 1     2   50.0%
+        root 2     2   50.0%
+        cycles     0    0.0%
+        undecided  0    0.0%
+        total      4  100.0%
+        0.0% of guesses reach a root that isn't their nearest.
+
+      Trace A by Newton
+        5 reaches root 2 in 7 steps.
+        5 → 2.27273 → 0.931446 → 0.303047 → 0.0571807 → 0.00293408 → 8.55862e-06 → 7.32488e-11
+
+      """
+  })
+}

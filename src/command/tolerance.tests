@@ -256,3 +256,66 @@ test "a --tolerance that's finer than a float still stops a guess" {
       """
   })
 }
+
+test "if a root doesn't attract, a guess that's too slow to find another is out of steps" {
+  with_tool(() => {
+    problem = "'(x - 1)^2 (x + 2)' --real -m newton:3.98 -m newton:3.998"
+    expect report_of("{problem} -s 1 -c 1.01 -r 1 --steps 1 --tolerance 0.1") == """
+      Roots of (x - 1)^2 (x + 2)
+        root 1 = -2
+        root 2 = 1 (multiplicity 2)
+
+      1 real guess, center 1.01, radius 1, at most 1 step each, tolerance 0.1
+
+      Newton, damped by 3.98
+        root 1 (doesn't attract)  0    0.0%
+        root 2                    1  100.0%
+        cycles                    0    0.0%
+        undecided                 0    0.0%
+        total                     1  100.0%
+        0.0% of guesses reach a root that isn't their nearest.
+        1.01: root 2 in 1 step
+
+      Newton, damped by 3.998
+        root 1 (doesn't attract)  0    0.0%
+        root 2                    0    0.0%
+        cycles                    0    0.0%
+        undecided                 1  100.0%
+          out of steps            1  100.0%
+        total                     1  100.0%
+        0.0% of guesses reach a root that isn't their nearest.
+        1.01: out of steps
+
+      """
+  })
+}
+
+test "a cycle whose steps are all short is still a cycle" {
+  with_tool(() => {
+    problem = "'x^3 - 2e-6x + 2e-9' --real -m newton"
+    expect report_of("{problem} -s 1 -c 0 -r 1 -t 0 --tolerance 0.1") == """
+      Roots of x^3 - 2e-6x + 2e-9
+        root 1 = -0.00176929
+        root 2 = 0.000884646 - 0.000589743i
+        root 3 = 0.000884646 + 0.000589743i
+
+      1 real guess, center 0, radius 1, at most 500 steps each, tolerance 0.1
+
+      Newton
+        root 1                 0    0.0%
+        root 2 (not real)      0    0.0%
+        root 3 (not real)      0    0.0%
+        cycles                 1  100.0%
+          period 2: 0 → 0.001  1  100.0%
+        undecided              0    0.0%
+        total                  1  100.0%
+        0.0% of guesses reach a root that isn't their nearest.
+        0: cycle of period 2
+
+      Trace A by Newton
+        0 circles forever, with period 2: 0 → 0.001.
+        0 → 0.001 → 0
+
+      """
+  })
+}

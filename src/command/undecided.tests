@@ -68,3 +68,29 @@ test "a pixel whose middle is on a border gets no root's color, wherever the cen
       == ["ran away 1 11.1%", "lost to rounding 2 22.2%"]
   })
 }
+
+test "the guesses on the diagonals of z^4 - 1 are lost to rounding" {
+  with_tool(() => {
+    expect report_of("'z^4 - 1' -m newton -s 4") == """
+      Roots of z^4 - 1
+        root 1 = -1
+        root 2 = -i
+        root 3 = i
+        root 4 = 1
+
+      4 x 4 guesses, center 0, radius 1.6, at most 500 steps each
+
+      Newton
+        root 1               2   12.5%
+        root 2               2   12.5%
+        root 3               2   12.5%
+        root 4               2   12.5%
+        cycles               0    0.0%
+        undecided            8   50.0%
+          lost to rounding   8   50.0%
+        total               16  100.0%
+        0.0% of guesses reach a root that isn't their nearest.
+
+      """
+  })
+}
