@@ -1,10 +1,11 @@
 // Lays out the maps side by side, each with its counts, under one list of the roots.
 import markup
 import ./basins { Basins }
+import ./canvas { canvas_size }
 import ./complex { Complex }
 import ./graph { Graph }
 import ./orbit { Orbit }
-import ./overlay { map_size }
+import ./overlay
 import ./palette { Rgb, Shading }
 import ./plot
 import ./report
@@ -20,7 +21,7 @@ const strip_height = 32
 const swatch_shade = 5
 
 pub fn draw(study: Study) -> Text {
-  width = study.maps.size * (map_size + margin) - margin
+  width = study.maps.size * (canvas_size + margin) - margin
   var page = heading(study, width)
   page.append(root_legend(study.request.roots, width))
   page.height += 14
@@ -29,7 +30,7 @@ pub fn draw(study: Study) -> Text {
   var tallest = 0
   for k, map in study.maps {
     column = panel(map, study.request.starts, graph)
-    page.parts.push(column.at(k * (map_size + margin), page.height))
+    page.parts.push(column.at(k * (canvas_size + margin), page.height))
     tallest = max(tallest, column.height)
   }
 
@@ -99,7 +100,7 @@ fn panel(map: Basins, starts: [Complex], graph: Graph?) -> Block {
   block.parts.push(svg.text(0, block.new_line(26), title, Style { size: 18 }))
   block.height += 6
   if graph is some(shared) {
-    block.append(Block { parts: plot.draw(shared, map, traces), height: map_size + 26 })
+    block.append(Block { parts: plot.draw(shared, map, traces), height: canvas_size + 26 })
     block.append(strip(map, shading))
     block.append(plot.halfway_ticks(map.solver.roots, map.view))
   } else {
@@ -109,10 +110,10 @@ fn panel(map: Basins, starts: [Complex], graph: Graph?) -> Block {
   block.append(shade_legend(shading))
   block.append(count_table(map))
   block.height += 6
-  block.add_paragraph(report.strays(map), map_size)
+  block.add_paragraph(report.strays(map), canvas_size)
   for k, orbit in traces {
     verdict = "{report.trace_name(k)}: {report.verdict(map, orbit)}"
-    block.add_paragraph(verdict, map_size, Style { color: overlay.trace_color(k) })
+    block.add_paragraph(verdict, canvas_size, Style { color: overlay.trace_color(k) })
   }
 
   block
@@ -146,13 +147,13 @@ fn plane(map: Basins, shading: Shading, traces: [Orbit]) -> Block {
   side = map.view.side
   pixels = svg.raster(pixel_colors(map, shading), side)
   drawn: Html = """
-    <svg class='map' width='{map_size}' height='{map_size}' viewBox='0 0 {side} {side}' shape-rendering='crispEdges'>
+    <svg class='map' width='{canvas_size}' height='{canvas_size}' viewBox='0 0 {side} {side}' shape-rendering='crispEdges'>
     {pixels}</svg>
 
     """
   Block {
     parts: [drawn] + overlay.axes(map.view) + overlay.marks(map, traces),
-    height: map_size + 22,
+    height: canvas_size + 22,
   }
 }
 
@@ -161,8 +162,8 @@ fn strip(map: Basins, shading: Shading) -> Block {
   side = map.view.side
   pixels = svg.raster(pixel_colors(map, shading), side)
   drawn: Html = """
-    <rect x='-0.5' y='-0.5' width='{map_size + 1}' height='{strip_height + 1}' fill='none' stroke='{faint_ink}'/>
-    <svg class='strip' width='{map_size}' height='{strip_height}' viewBox='0 0 {side} 1' preserveAspectRatio='none' shape-rendering='crispEdges'>
+    <rect x='-0.5' y='-0.5' width='{canvas_size + 1}' height='{strip_height + 1}' fill='none' stroke='{faint_ink}'/>
+    <svg class='strip' width='{canvas_size}' height='{strip_height}' viewBox='0 0 {side} 1' preserveAspectRatio='none' shape-rendering='crispEdges'>
     {pixels}</svg>
 
     """
@@ -181,8 +182,8 @@ fn count_table(map: Basins) -> Block {
 
     right = Style { ..style, anchor: :end }
     block.parts.push(svg.text(indent + swatch_width, baseline, svg.shortened(row.label, 52), style))
-    block.parts.push(svg.text(map_size - 56, baseline, row.pixels.with_commas(), right))
-    block.parts.push(svg.text(map_size, baseline, report.share(row.pixels, map), right))
+    block.parts.push(svg.text(canvas_size - 56, baseline, row.pixels.with_commas(), right))
+    block.parts.push(svg.text(canvas_size, baseline, report.share(row.pixels, map), right))
   }
 
   block

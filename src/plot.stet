@@ -1,13 +1,15 @@
 // What's drawn in the real line's panel: the graph, its real roots, the traps and the traced steps.
 import markup
 import ./basins { Basins }
+import ./canvas { Sketch, Spot, canvas_size, extent }
 import ./complex { Complex }
 import ./graph { Graph }
 import ./orbit { Orbit }
-import ./overlay { Sketch, Spot, extent, map_size, trace_color }
+import ./overlay { trace_color }
 import ./report
 import ./roots { Roots }
 import ./svg { Block, Style, faint_ink, ink }
+import ./ticks
 import ./view { View }
 
 const panel_color = "#22252d"
@@ -19,7 +21,7 @@ fn down(graph: Graph, height: F64) -> F64 {
 }
 
 fn on_axis(graph: Graph, view: View, z: Complex) -> Spot {
-  Spot { x: overlay.spot(view, z).x, y: down(graph, 0.0) }
+  Spot { x: canvas.spot(view, z).x, y: down(graph, 0.0) }
 }
 
 pub fn draw(graph: Graph, map: Basins, traces: [Orbit]) -> List<Html> {
@@ -76,7 +78,7 @@ fn guess_numbers(graph: Graph, view: View, traces: [Orbit]) -> List<Html> {
   for n in 0..max_numbered {
     for k, orbit in traces {
       at = on_axis(graph, view, orbit.path.get(n) else continue)
-      if not at.is_on_map() { continue }
+      if not at.is_on_canvas() { continue }
 
       name = "{report.trace_name(k)}{n}"
       reach = F64(name.size) * number_char_width / 2.0
@@ -100,14 +102,14 @@ fn axes(graph: Graph, view: View) -> List<Html> {
   level = down(graph, 0.0).to_fixed(1)
   name = Style { color: faint_ink }
   frame: Html = """
-    <rect class='graph' width='{map_size}' height='{map_size}' fill='{panel_color}'/>
-    <path class='axis' d='M0 {level}H{map_size}' stroke='{faint_ink}'/>
-    {svg.text(6, 16, "p(x)", name)}{svg.text(map_size - 12, map_size - 6, "x", name)}
+    <rect class='graph' width='{canvas_size}' height='{canvas_size}' fill='{panel_color}'/>
+    <path class='axis' d='M0 {level}H{canvas_size}' stroke='{faint_ink}'/>
+    {svg.text(6, 16, "p(x)", name)}{svg.text(canvas_size - 12, canvas_size - 6, "x", name)}
     """
-  heights = overlay.ticks((graph.top + graph.bottom) / 2.0, (graph.top - graph.bottom) / 2.0)
+  heights = ticks.round_numbers((graph.top + graph.bottom) / 2.0, (graph.top - graph.bottom) / 2.0)
   [frame]
-    + overlay.real_axis(view)
-    + heights.map(height => overlay.left_tick(down(graph, height), graph.label(height)))
+    + ticks.real_axis(view)
+    + heights.map(height => ticks.on_left(down(graph, height), graph.label(height)))
 }
 
 fn curve(graph: Graph) -> Html {
@@ -118,7 +120,7 @@ fn curve(graph: Graph) -> Html {
 
   var outline = "", pen: Spot? = none
   for k in 1..spots.size {
-    (from, to) = overlay.clip(spots[k - 1], spots[k]) else continue
+    (from, to) = canvas.clip(spots[k - 1], spots[k]) else continue
     if pen != from { outline += "M{from.coordinates()}" }
     outline += "L{to.coordinates()}"
     pen = to
@@ -132,7 +134,7 @@ pub fn halfway_ticks(roots: Roots, view: View) -> Block {
   real = roots.distinct.filter(root => root.is_real())
   var marks = ""
   for k in 1..real.size {
-    x = overlay.spot(view, (real[k - 1].at + real[k].at) / 2.0).x
+    x = canvas.spot(view, (real[k - 1].at + real[k].at) / 2.0).x
     if 0.0 <= x <= extent { marks += "M{x.to_fixed(1)} 0v9" }
   }
 
@@ -140,6 +142,9 @@ pub fn halfway_ticks(roots: Roots, view: View) -> Block {
 
   var block = Block { height: 6 }
   block.parts.push("<path class='halfway' d='{marks}' stroke='{ink}' stroke-width='2'/>\n")
-  block.add_paragraph("Ticks are halfway between real roots.", map_size, Style { color: faint_ink })
+  block.add_paragraph("Ticks are halfway between real roots.", canvas_size, Style {
+    color: faint_ink,
+  })
+
   block
 }
