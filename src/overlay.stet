@@ -1,18 +1,30 @@
 // What's drawn on and around a map: its axes, the roots, the traps and the traced paths.
 import markup
 import ./basins { Basins }
-import ./canvas { Sketch, Spot, spot }
+import ./canvas { Sketch, spot }
 import ./complex { Complex }
+import ./marks { trace_color }
 import ./orbit { Orbit }
 import ./report
-import ./svg { paper }
 import ./ticks
 import ./view { View }
 
-pub const cycle_dashes = "3 4"
-const trace_colors: List<Text> = ["#fff36b", "#9ff9ff", "#ffc2e8"]
+pub fn draw(map: Basins, traces: [Orbit]) -> List<Html> {
+  view = map.view
+  var parts = axes(view) + marks.draw(
+    map,
+    traces,
+    place: z => spot(view, z),
+    sketch_path: path => line(view, path),
+    sketch_lap: points => lap(view, points),
+  )
+  for k, orbit in traces {
+    start = spot(view, orbit.path[0])
+    parts.push(marks.ringed(start, report.trace_name(k), trace_color(k), is_below: true))
+  }
 
-pub fn trace_color(index: Int) -> Text { trace_colors[index % trace_colors.size] }
+  parts
+}
 
 fn line(view: View, points: [Complex]) -> Sketch {
   var sketch = Sketch()
@@ -24,54 +36,13 @@ fn line(view: View, points: [Complex]) -> Sketch {
   sketch
 }
 
-// Rings a point, and names it beside the ring so that its pixel stays in sight.
-pub fn marker(at: Spot, name: Str, color: Str, is_below: Bool) -> Html {
-  ring: Html = """
-    <circle r='6' fill='none' stroke-width='3.5'/><circle r='6' fill='none' stroke='{color}' stroke-width='1.5'/>
-    """
-  named(at, ring, name, color, is_below)
-}
-
-pub fn named(at: Spot, mark: Html, name: Str, color: Str, is_below: Bool) -> Html {
-  if not at.is_on_canvas() { return "" }
-
-  """
-    <g transform='translate({at.coordinates()})' stroke='{paper}' stroke-linejoin='round'>
-    {mark}
-    <text y='{if is_below { 21 } else { -11 }}' text-anchor='middle' font-size='14' font-weight='bold' fill='{color}' stroke-width='3' paint-order='stroke'>{name}</text>
-    </g>
-
-    """
-}
-
-pub fn marks(map: Basins, traces: [Orbit]) -> List<Html> {
-  var parts = List<Html>()
-  for trap in map.traps.first_items(report.max_listed_traps) {
-    var lap = map.solver.points(trap.cycle)
-
-    // Going back over a single line would fill in its dashes.
-    if lap.size > 2 { lap.push(trap.cycle.anchor) }
-    parts.push(line(map.view, lap).stroke("#fff", cycle_dashes))
-  }
-
-  for k, orbit in traces {
-    parts.push(line(map.view, orbit.path).stroke(trace_color(k)))
-  }
-
-  for k, root in map.solver.roots.distinct {
-    parts.push(marker(spot(map.view, root.at), "{k + 1}", "#fff", is_below: false))
-  }
-
-  for k, orbit in traces {
-    start = spot(map.view, orbit.path[0])
-    parts.push(marker(start, report.trace_name(k), trace_color(k), is_below: true))
-  }
-
-  parts
+fn lap(view: View, points: [Complex]) -> Sketch {
+  // Going back over a single line would fill in its dashes.
+  if points.size > 2 { line(view, points + points[..1]) } else { line(view, points) }
 }
 
 // Labels the real axis below the map, and the imaginary one to its left.
-pub fn axes(view: View) -> List<Html> {
+fn axes(view: View) -> List<Html> {
   digits = report.digits_for(view.center, view.radius)
   ticks.real_axis(view) + ticks.round_numbers(view.center.im, view.radius).map(im => {
     z = Complex(0.0, im)

@@ -4,6 +4,7 @@ import ./basins { Basins }
 import ./canvas { canvas_size }
 import ./complex { Complex }
 import ./graph { Graph }
+import ./marks
 import ./orbit { Orbit }
 import ./overlay
 import ./palette { Rgb, Shading }
@@ -113,7 +114,7 @@ fn panel(map: Basins, starts: [Complex], graph: Graph?) -> Block {
   block.add_paragraph(report.strays(map), canvas_size)
   for k, orbit in traces {
     verdict = "{report.trace_name(k)}: {report.verdict(map, orbit)}"
-    block.add_paragraph(verdict, canvas_size, Style { color: overlay.trace_color(k) })
+    block.add_paragraph(verdict, canvas_size, Style { color: marks.trace_color(k) })
   }
 
   block
@@ -151,10 +152,7 @@ fn plane(map: Basins, shading: Shading, traces: [Orbit]) -> Block {
     {pixels}</svg>
 
     """
-  Block {
-    parts: [drawn] + overlay.axes(map.view) + overlay.marks(map, traces),
-    height: canvas_size + 22,
-  }
+  Block { parts: [drawn] + overlay.draw(map, traces), height: canvas_size + 22 }
 }
 
 // The frame shows where the strip is when its guesses are black.

@@ -168,7 +168,7 @@ test "each map numbers the roots where they are, and draws its own method's trac
     for trace, start in study.request.starts {
       path = study.maps[k].solver.follow(start).path
       dots = path.filter(z => is_in_view(z)).map(z => "M{place(z)}h0").join("")
-      expect section.contains("d='{dots}' stroke='{overlay.trace_color(trace)}'")
+      expect section.contains("d='{dots}' stroke='{marks.trace_color(trace)}'")
       expect between(section, "translate({place(start)})", "</text>").ends_with([">A", ">B"][trace])
     }
   }

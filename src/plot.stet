@@ -4,8 +4,8 @@ import ./basins { Basins }
 import ./canvas { Sketch, Spot, canvas_size, extent }
 import ./complex { Complex }
 import ./graph { Graph }
+import ./marks { trace_color }
 import ./orbit { Orbit }
-import ./overlay { trace_color }
 import ./report
 import ./roots { Roots }
 import ./svg { Block, Style, faint_ink, ink }
@@ -26,24 +26,14 @@ fn on_axis(graph: Graph, view: View, z: Complex) -> Spot {
 
 pub fn draw(graph: Graph, map: Basins, traces: [Orbit]) -> List<Html> {
   view = map.view
-  var parts = axes(graph, view)
-  parts.push(curve(graph))
-  for trap in map.traps.first_items(report.max_listed_traps) {
-    var lap = map.solver.points(trap.cycle)
-    lap.push(map.solver.next(lap[lap.size - 1]))
-    parts.push(steps(graph, view, lap).stroke("#fff", overlay.cycle_dashes))
-  }
-
-  for k, orbit in traces {
-    parts.push(steps(graph, view, orbit.path).stroke(trace_color(k)))
-  }
-
-  for k, root in map.solver.roots.distinct {
-    if not root.is_real() { continue }
-    parts.push(overlay.marker(on_axis(graph, view, root.at), "{k + 1}", "#fff", is_below: false))
-  }
-
-  parts + guess_numbers(graph, view, traces)
+  marked = marks.draw(
+    map,
+    traces,
+    place: z => on_axis(graph, view, z),
+    sketch_path: path => steps(graph, view, path),
+    sketch_lap: points => steps(graph, view, points + [map.solver.next(points[points.size - 1])]),
+  )
+  axes(graph, view) + [curve(graph)] + marked + guess_numbers(graph, view, traces)
 }
 
 // Draws each step from its guess to the curve, and then straight to the next guess.
@@ -87,10 +77,10 @@ fn guess_numbers(graph: Graph, view: View, traces: [Orbit]) -> List<Html> {
 
       if n == 0 {
         parts.push(
-          overlay.marker(at, if has_room { name } else { "" }, trace_color(k), is_below: true)
+          marks.ringed(at, if has_room { name } else { "" }, trace_color(k), is_below: true)
         )
       } else if has_room {
-        parts.push(overlay.named(at, "", name, trace_color(k), is_below: true))
+        parts.push(marks.named(at, "", name, trace_color(k), is_below: true))
       }
     }
   }
@@ -132,16 +122,16 @@ fn curve(graph: Graph) -> Html {
 // Goes below the strip, and marks where one real root stops being the nearest.
 pub fn halfway_ticks(roots: Roots, view: View) -> Block {
   real = roots.distinct.filter(root => root.is_real())
-  var marks = ""
+  var outline = ""
   for k in 1..real.size {
     x = canvas.spot(view, (real[k - 1].at + real[k].at) / 2.0).x
-    if 0.0 <= x <= extent { marks += "M{x.to_fixed(1)} 0v9" }
+    if 0.0 <= x <= extent { outline += "M{x.to_fixed(1)} 0v9" }
   }
 
-  if marks.is_empty() { return Block {} }
+  if outline.is_empty() { return Block {} }
 
   var block = Block { height: 6 }
-  block.parts.push("<path class='halfway' d='{marks}' stroke='{ink}' stroke-width='2'/>\n")
+  block.parts.push("<path class='halfway' d='{outline}' stroke='{ink}' stroke-width='2'/>\n")
   block.add_paragraph("Ticks are halfway between real roots.", canvas_size, Style {
     color: faint_ink,
   })
