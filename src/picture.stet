@@ -5,7 +5,6 @@ import ./canvas { canvas_size }
 import ./complex { Complex }
 import ./graph { Graph }
 import ./marks
-import ./orbit { Orbit }
 import ./overlay
 import ./palette { Rgb, Shading }
 import ./plot
@@ -102,10 +101,11 @@ fn panel(map: Basins, starts: [Complex], graph: Graph?) -> Block {
   block.height += 6
   if graph is some(shared) {
     block.append(Block { parts: plot.draw(shared, map, traces), height: canvas_size + 26 })
-    block.append(strip(map, shading))
+    block.append(Block { parts: [strip_frame(), image(map, shading)], height: strip_height })
     block.append(plot.halfway_ticks(map.solver.roots, map.view))
   } else {
-    block.append(plane(map, shading, traces))
+    parts = [image(map, shading)] + overlay.draw(map, traces)
+    block.append(Block { parts, height: canvas_size + 22 })
   }
 
   block.append(shade_legend(shading))
@@ -144,28 +144,25 @@ fn pixel_colors(map: Basins, shading: Shading) -> List<Rgb> {
   map.pixels.map(pixel => palette.color(pixel.ending, shading.shade(pixel.steps)))
 }
 
-fn plane(map: Basins, shading: Shading, traces: [Orbit]) -> Block {
+// Draws a map's pixels, or stretches the real line's single row of them into a strip.
+fn image(map: Basins, shading: Shading) -> Html {
   side = map.view.side
   pixels = svg.raster(pixel_colors(map, shading), side)
-  drawn: Html = """
-    <svg class='map' width='{canvas_size}' height='{canvas_size}' viewBox='0 0 {side} {side}' shape-rendering='crispEdges'>
+  (class, height, rows, aspect): (Str, Int, Int, Str?) = match map.view.domain {
+    :plane => ("map", canvas_size, side, none)
+    :real_line => ("strip", strip_height, 1, "none")
+  }
+
+  """
+    <svg class='{class}' width='{canvas_size}' height='{height}' viewBox='0 0 {side} {rows}' preserveAspectRatio='{aspect}' shape-rendering='crispEdges'>
     {pixels}</svg>
 
     """
-  Block { parts: [drawn] + overlay.draw(map, traces), height: canvas_size + 22 }
 }
 
 // The frame shows where the strip is when its guesses are black.
-fn strip(map: Basins, shading: Shading) -> Block {
-  side = map.view.side
-  pixels = svg.raster(pixel_colors(map, shading), side)
-  drawn: Html = """
-    <rect x='-0.5' y='-0.5' width='{canvas_size + 1}' height='{strip_height + 1}' fill='none' stroke='{faint_ink}'/>
-    <svg class='strip' width='{canvas_size}' height='{strip_height}' viewBox='0 0 {side} 1' preserveAspectRatio='none' shape-rendering='crispEdges'>
-    {pixels}</svg>
-
-    """
-  Block { parts: [drawn], height: strip_height }
+fn strip_frame() -> Html {
+  "<rect x='-0.5' y='-0.5' width='{canvas_size + 1}' height='{strip_height + 1}' fill='none' stroke='{faint_ink}'/>\n"
 }
 
 fn count_table(map: Basins) -> Block {
