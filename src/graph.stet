@@ -1,5 +1,6 @@
 // A real polynomial's graph over the view, and the vertical scale that all the panels share.
 import ./complex { Complex }
+import ./digits
 import ./polynomial { Polynomial }
 import ./roots { Roots }
 import ./study { Request }
@@ -118,9 +119,9 @@ pub fn Graph.height(self, x: F64) -> F64 { @factored.value(x, 0.0).over(@power) 
 // Writes the value that a height stands for.
 pub fn Graph.label(self, height: F64) -> Text {
   if height == 0.0 { return "0" }
-  if @power.abs() < 300 { return Complex(height * F64(10).powi(@power), 0.0).format(6) }
+  if @power.abs() < 300 { return digits.real(height * F64(10).powi(@power)) }
 
   shift = complex.decimal_exponent(height)
-  digits = Complex(height / F64(10).powi(shift), 0.0).format(6)
-  "{digits}e{if @power > 0 { "+" } else { "" }}{@power + shift}"
+  mantissa = digits.real(height / F64(10).powi(shift))
+  "{mantissa}e{if @power > 0 { "+" } else { "" }}{@power + shift}"
 }

@@ -2,6 +2,7 @@
 // whose sum is mostly rounding noise near a repeated root.
 import big { Integer }
 import ./complex { Complex }
+import ./digits
 import ./gaussian { Fraction }
 import ./roots { Roots }
 
@@ -38,7 +39,7 @@ pub fn Method.new(kind: Kind, damping: Fraction) -> Method {
 pub fn Method.title(self) -> Text {
   if @damping == complex.one { return @kind.title }
 
-  "{@kind.title}, damped by {@damping.format(12)}"
+  "{@kind.title}, damped by {digits.damping(@damping)}"
 }
 
 // z mustn't be a root. If the method divides by zero there, the step's size isn't finite.

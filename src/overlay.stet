@@ -3,6 +3,7 @@ import markup
 import ./basins { Basins }
 import ./canvas { Sketch, spot }
 import ./complex { Complex }
+import ./digits
 import ./marks { trace_color }
 import ./orbit { Orbit }
 import ./report
@@ -43,9 +44,8 @@ fn lap(view: View, points: [Complex]) -> Sketch {
 
 // Labels the real axis below the map, and the imaginary one to its left.
 fn axes(view: View) -> List<Html> {
-  digits = report.digits_for(view.center, view.radius)
   ticks.real_axis(view) + ticks.round_numbers(view.center.im, view.radius).map(im => {
     z = Complex(0.0, im)
-    ticks.on_left(spot(view, z).y, z.format(digits))
+    ticks.on_left(spot(view, z).y, digits.in_view(z, view.center, view.radius))
   })
 }

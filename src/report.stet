@@ -1,8 +1,8 @@
 // Puts a study into words.
 import unicode
 import ./basins { Basins }
-import ./complex { Complex }
 import ./cycle { Cycle }
+import ./digits
 import ./orbit { Doubt, Ending, Orbit, Solver }
 import ./roots { Roots }
 import ./stretches { Stretch }
@@ -15,9 +15,6 @@ pub data Row { label: Text, pixels: Int, ending: Ending?, is_detail: Bool = fals
 pub const max_listed_traps = 4
 const max_listed_points = 4
 const line_width = 100
-
-// A guess that was worked out has rounding errors past this many digits.
-const max_guess_digits = 13
 
 pub fn text(study: Study) -> Text {
   request = study.request
@@ -45,26 +42,21 @@ pub fn text(study: Study) -> Text {
 
 pub fn root_value(roots: Roots, k: Int) -> Text {
   root = roots.distinct[k]
-  value = root.at.format(digits_for(root.at, roots.gap(k)))
+  value = digits.root(root.at, roots.gap(k))
   if root.multiplicity == 1 { value } else { "{value} (multiplicity {root.multiplicity})" }
-}
-
-// Returns enough digits to tell z from a number that's `detail` away.
-pub fn digits_for(z: Complex, detail: F64) -> Int {
-  ((z.abs() / detail).log10().ceil() + 3.0).to_int_clamped(6, 17)
 }
 
 pub fn setting(request: Request) -> Text {
   view = request.view
-  center = view.center.format(digits_for(view.center, view.radius))
-  radius = Complex(view.radius, 0.0).format(6)
+  center = digits.in_view(view.center, view.center, view.radius)
+  radius = digits.real(view.radius)
   limit = request.max_steps.with_noun("step", "steps")
   guesses = match view.domain {
     :plane => "{view.side} x {view.side} guesses"
     :real_line => view.side.with_noun("real guess", "real guesses")
   }
 
-  tolerance = request.tolerance.map(length => ", tolerance {Complex(length, 0.0).format(6)}")
+  tolerance = request.tolerance.map(length => ", tolerance {digits.real(length)}")
   "{guesses}, center {center}, radius {radius}, at most {limit} each{tolerance else ""}"
 }
 
@@ -128,31 +120,9 @@ fn detail(label: Str, pixels: Int, ending: Ending?) -> Row {
 }
 
 fn cycle_label(solver: Solver, cycle: Cycle) -> Text {
-  if cycle.period == 1 { return "period 1: {cycle.anchor.format(15)}" }
-
-  points = solver.points(cycle)
-
-  // A width of 1 mustn't get another digit because it was found to be 0.9999999.
-  width = 1.00001 * greatest_distance(points)
-  listed = points.first_items(max_listed_points).map(z => cycle_point(z, width))
-  more = if points.size > max_listed_points { " → …" } else { "" }
+  listed = digits.cycle_points(solver.points(cycle), max_listed_points)
+  more = if cycle.period > max_listed_points { " → …" } else { "" }
   "period {cycle.period}: {listed.join(" → ")}{more}"
-}
-
-fn greatest_distance(points: [Complex]) -> F64 {
-  var greatest = 0.0
-  for k, z in points {
-    for other in points[..k] { greatest = max(greatest, z.distance(other)) }
-  }
-
-  greatest
-}
-
-// Writes a point down to the fourth digit of its cycle's width.
-fn cycle_point(z: Complex, width: F64) -> Text {
-  largest = max(max(z.re.abs(), z.im.abs()), width)
-  digits = 4 + complex.decimal_exponent(largest) - complex.decimal_exponent(width)
-  z.format(min(digits, max_guess_digits), scale: width)
 }
 
 fn count_table(map: Basins) -> Text {
@@ -202,16 +172,9 @@ fn step_range(fewest: Int, most: Int) -> Text {
   "{fewest.with_commas()} to {most.with_commas()} steps"
 }
 
-// Writes a guess with six digits, or as many more as tell it from its neighbors.
 fn real_guess(view: View, pixel: Int) -> Text {
-  guess = view.guess(pixel)
   neighbors = [pixel - 1, pixel + 1].filter(k => 0 <= k < view.side).map(k => view.guess(k))
-  var digits = 6
-  while digits < 17 and neighbors.any(other => other.format(digits) == guess.format(digits)) {
-    digits += 1
-  }
-
-  guess.format(digits)
+  digits.stretch_end(view.guess(pixel), neighbors)
 }
 
 // Traces are lettered A to Z, then AA, AB and so on, since the roots have the numbers.
@@ -239,17 +202,14 @@ pub fn verdict(map: Basins, orbit: Orbit) -> Text {
     :undecided(:rounding) => "is lost to rounding after {steps}"
   }
 
-  "{start.format(15)} {fate}."
+  "{digits.start(start)} {fate}."
 }
 
 fn path_lines(roots: Roots, orbit: Orbit) -> Text {
   var lines = "", line = " "
   for k, z in orbit.path {
-    // What's left when a step cancels nearly all of a guess is rounding noise, which begins some 14
-    // digits below the step's length.
     stride = z.distance(orbit.path[max(k - 1, 0)])
-    digits = min(digits_for(z, roots.gap(roots.nearest(z))), max_guess_digits)
-    guess = z.format(digits, scale: 1e-8 * stride)
+    guess = digits.path_guess(z, stride, roots.gap(roots.nearest(z)))
     if line.char_count() + guess.size + 3 > line_width { lines += "{replace(edit line, " ")}\n" }
 
     line += if k == 0 { " {guess}" } else { " → {guess}" }

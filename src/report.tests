@@ -1,3 +1,4 @@
+import ./complex
 import ./formula { parse, parse_fraction }
 import ./method { Kind, Method }
 

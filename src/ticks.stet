@@ -2,7 +2,7 @@
 import markup
 import ./canvas { canvas_size }
 import ./complex { Complex }
-import ./report
+import ./digits
 import ./svg { Style, faint_ink }
 import ./view { View }
 
@@ -10,11 +10,10 @@ const tick_style = Style { size: 11, color: faint_ink, anchor: :middle }
 
 pub fn real_axis(view: View) -> List<Html> {
   var parts = List<Html>()
-  digits = report.digits_for(view.center, view.radius)
   for re in round_numbers(view.center.re, view.radius) {
     z = Complex(re, 0.0)
     x = canvas.spot(view, z).x.to_fixed(1)
-    label = svg.text(0, 17, z.format(digits), tick_style)
+    label = svg.text(0, 17, digits.in_view(z, view.center, view.radius), tick_style)
     parts.push(
       "<g transform='translate({x} {canvas_size})'><path d='M0 0v5' stroke='{faint_ink}'/>{label}</g>"
     )

@@ -1,5 +1,6 @@
 // The square of the complex plane that the maps show, or the part of the real line, and its pixels.
 import ./complex { Complex }
+import ./digits
 import ./formula { parse_fraction }
 import ./gaussian { Fraction }
 
@@ -83,8 +84,10 @@ fn midrange(values: [F64]) -> F64 {
   (low + high) / 2.0
 }
 
+// A fitted radius is an exact decimal, so that typing it back in as --radius gives the same pixels.
+// No float holds one such as 1.6, so it's written out and read just as a typed one is.
 fn to_two_digits(x: F64) -> Fraction {
-  parse_fraction(Complex(x, 0.0).format(2)) catch _ { panic("a real number reads back") }
+  parse_fraction(digits.real(x, 2)) catch _ { panic("a real number reads back") }
 }
 
 pub fn View.pixel_count(self) -> Int {
