@@ -1,27 +1,9 @@
-import ./formula { parse, parse_fraction }
-import ./method { Method }
+import ./formula { parse }
+import ./study { request_of }
 import ./textbook { Textbook }
-import ./view
 
-fn graph_of(title: Str, center: Str? = none, radius: Str? = none, starts: [F64] = []) -> Graph {
-  found = roots.find(parse(title))
-  framed = view.framing(
-    found.distinct.map(root => root.at),
-    [],
-    center.map(text => parse_fraction(text)),
-    radius.map(text => parse_fraction(text)),
-    1,
-    :real_line,
-  )
-  Graph(Request {
-    title,
-    polynomial: parse(title),
-    roots: found,
-    view: framed,
-    methods: List<Method>(),
-    max_steps: 1,
-    starts: starts.map(x => Complex(x, 0.0)),
-  })
+fn graph_of(title: Str, center: Str, radius: Str, starts: [F64] = []) -> Graph {
+  Graph(request_of(title, :real_line, center, radius, starts: starts.map(x => Complex(x, 0.0))))
 }
 
 fn Graph.shows(self, height: F64) -> Bool { @bottom < height < @top }

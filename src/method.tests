@@ -1,9 +1,8 @@
 import ./formula { parse, parse_fraction }
+import ./roots { roots_of }
 import ./textbook { Textbook }
 
-fn roots_of(text: Str) -> Roots { roots.find(parse(text)) }
-
-fn method_of(kind: Kind, damping: Str = "1") -> Method { Method(kind, parse_fraction(damping)) }
+pub fn method_of(kind: Kind, damping: Str = "1") -> Method { Method(kind, parse_fraction(damping)) }
 
 expect method_of(:halley).title() == "Halley"
 expect method_of(:newton, "0.5").title() == "Newton, damped by 0.5"

@@ -2,6 +2,26 @@ type Hundredths = Int where -100_000 <= it <= 100_000
 type Radius = Int where 1 <= it <= 100_000
 type SmallSide = Int where 1 <= it <= 9
 
+fn request_for(
+  polynomial: Str,
+  center: Text?,
+  radius: Text?,
+  starts: [Text],
+  size: Side,
+) -> Request {
+  Options {
+    polynomial: cli.AnyText(polynomial),
+    out: none,
+    methods: [],
+    starts: starts.map(start => cli.AnyText(start)),
+    real: false,
+    center: center.map(text => cli.AnyText(text)),
+    radius: radius.map(text => cli.AnyText(text)),
+    size,
+    tolerance: none,
+  }.request()
+}
+
 test "each pixel's guess is the one that's traced if its middle is typed in" (
   re: Hundredths,
   im: Hundredths,
@@ -11,37 +31,16 @@ test "each pixel's guess is the one that's traced if its middle is typed in" (
   corner = "{re} - {radius} + ({im} + {radius})i"
   middles = List.filled_by(side * side, k => {
     offset = "{radius} ({2 * (k % side) + 1} - {2 * (k / side) + 1}i)/{side}"
-    cli.AnyText("({corner} + {offset})/100")
+    "({corner} + {offset})/100"
   })
 
-  request = Options {
-    polynomial: cli.AnyText("z"),
-    out: none,
-    methods: [],
-    starts: middles,
-    real: false,
-    center: cli.AnyText("({re} + {im}i)/100"),
-    radius: cli.AnyText("{radius}/100"),
-    size: side,
-    tolerance: none,
-  }.request()
-
+  request = request_for("z", "({re} + {im}i)/100", "{radius}/100", middles, side)
   expect List.filled_by(side * side, k => request.view.guess(k)) == request.starts
 }
 
 // Returns the radius of a view whose radius wasn't given.
 fn fitted_radius(polynomial: Str, center: Text?, starts: [Text], size: Side) -> F64 {
-  Options {
-    polynomial: cli.AnyText(polynomial),
-    out: none,
-    methods: [],
-    starts: starts.map(start => cli.AnyText(start)),
-    real: false,
-    center: center.map(text => cli.AnyText(text)),
-    radius: none,
-    size,
-    tolerance: none,
-  }.request().view.radius
+  request_for(polynomial, center, none, starts, size).view.radius
 }
 
 type Exponent = Int where -40 <= it <= 40

@@ -1,30 +1,22 @@
 // These tests read the finished SVG back, as a viewer would, and set its parts beside each other.
 import ./complex
-import ./formula { max_degree, parse, parse_fraction }
-import ./method { Method }
+import ./formula { max_degree, parse }
+import ./method { method_of }
 import ./orbit { Doubt }
-import ./study { Request }
+import ./study { request_of }
 import ./textbook { Textbook }
-import ./view { Domain, View }
+import ./view { Domain }
 
 const side = 21
 
 // Between them, these have traps, a repeated root, each kind of undecided pixel, and 64 roots.
 fn each_study() -> Study {
   title = each("z^3 - 2z + 2", "(z - i)^2 (z^4 - 1)", "z^4 - 1", "z^64 - 1")
-  Study(Request {
-    title,
-    polynomial: parse(title),
-    roots: roots.find(parse(title)),
-    view: View(parse_fraction("0"), parse_fraction("1.3125"), side),
-    methods: [
-      Method(:halley, parse_fraction("1")),
-      Method(:newton, parse_fraction("1")),
-      Method(:newton, parse_fraction("0.6 + 0.2i")),
-    ],
-    max_steps: 60,
-    starts: [Complex(0.3, 0.8), Complex(-0.9, 0.1)],
-  })
+  methods = [method_of(:halley), method_of(:newton), method_of(:newton, "0.6 + 0.2i")]
+  starts = [Complex(0.3, 0.8), Complex(-0.9, 0.1)]
+  Study(
+    request_of(title, :plane, center: "0", radius: "1.3125", side, methods, max_steps: 60, starts)
+  )
 }
 
 fn between(text: Str, before: Str, after: Str) -> Str {
@@ -206,15 +198,8 @@ test "the maps are side by side, and within the picture" {
 }
 
 fn real_study(title: Str, domain: Domain) -> Study {
-  Study(Request {
-    title,
-    polynomial: parse(title),
-    roots: roots.find(parse(title)),
-    view: View(parse_fraction("0"), parse_fraction("2.625"), side, domain),
-    methods: [Method(:newton, parse_fraction("1")), Method(:halley, parse_fraction("0.5"))],
-    max_steps: 60,
-    starts: [],
-  })
+  methods = [method_of(:newton), method_of(:halley, "0.5")]
+  Study(request_of(title, domain, center: "0", radius: "2.625", side, methods, max_steps: 60))
 }
 
 test "a strip has the middle row of a map, colored by a map's rules" {

@@ -1,21 +1,14 @@
 // These tests read a panel's lines back, and compare them with the textbook's construction.
-import ./formula { parse, parse_fraction }
-import ./method { Kind, Method }
-import ./study { Request, Study }
-import ./textbook { Textbook }
+import ./method { Kind, method_of }
 import ./picture
+import ./study { Study, request_of }
+import ./textbook { Textbook }
 
 // The view is from -3 to 3, so each unit is 80 wide.
 fn study_of(title: Str, starts: [F64], kind: Kind = :newton, damping: Str = "1") -> Study {
-  Study(Request {
-    title,
-    polynomial: parse(title),
-    roots: roots.find(parse(title)),
-    view: View(parse_fraction("0"), parse_fraction("3"), 9, :real_line),
-    methods: [Method(kind, parse_fraction(damping))],
-    max_steps: 30,
-    starts: starts.map(x => Complex(x, 0.0)),
-  })
+  methods = [method_of(kind, damping)]
+  points = starts.map(x => Complex(x, 0.0))
+  Study(request_of(title, :real_line, "0", "3", side: 9, methods, max_steps: 30, starts: points))
 }
 
 fn number(text: Str) -> F64 { text.to_float() else panic("{text} isn't a number") }

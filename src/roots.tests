@@ -1,27 +1,27 @@
 import ./formula { parse, parse_fraction }
 
-fn listed(zeros: [Zero]) -> Text {
-  zeros.map(zero => "{zero.at.format(12)} ({zero.multiplicity})").join(", ")
+pub fn roots_of(text: Str) -> Roots { find(parse(text)) }
+
+fn listed_roots(text: Str) -> Text {
+  roots_of(text).distinct.map(root => "{root.at.format(12)} ({root.multiplicity})").join(", ")
 }
 
-fn roots_of(text: Str) -> Text { listed(find(parse(text)).distinct) }
-
 test "roots are listed from left to right" {
-  expect roots_of("2z - 1") == "0.5 (1)"
-  expect roots_of("z^3 - z") == "-1 (1), 0 (1), 1 (1)"
-  expect roots_of("z^3 - 1") == "-0.5 - 0.866025403784i (1), -0.5 + 0.866025403784i (1), 1 (1)"
-  expect roots_of("z^2 - 2i") == "-1 - i (1), 1 + i (1)"
+  expect listed_roots("2z - 1") == "0.5 (1)"
+  expect listed_roots("z^3 - z") == "-1 (1), 0 (1), 1 (1)"
+  expect listed_roots("z^3 - 1") == "-0.5 - 0.866025403784i (1), -0.5 + 0.866025403784i (1), 1 (1)"
+  expect listed_roots("z^2 - 2i") == "-1 - i (1), 1 + i (1)"
 }
 
 test "a repeated root is listed once" {
-  expect roots_of("z^3 - 3z + 2") == "-2 (1), 1 (2)"
-  expect roots_of("(z - 0.1)^64") == "0.1 (64)"
-  expect roots_of("(z^2 - 2)^9 z^3") == "-1.41421356237 (9), 0 (3), 1.41421356237 (9)"
+  expect listed_roots("z^3 - 3z + 2") == "-2 (1), 1 (2)"
+  expect listed_roots("(z - 0.1)^64") == "0.1 (64)"
+  expect listed_roots("(z^2 - 2)^9 z^3") == "-1.41421356237 (9), 0 (3), 1.41421356237 (9)"
 }
 
 test "close roots and roots of very different sizes stay apart" {
-  expect roots_of("(z - 1)^2 (z - 1.000000001)") == "1 (2), 1.000000001 (1)"
-  expect roots_of("(z - 1e-40)(z - 1)(z + 1e40)") == "-1e+40 (1), 1e-40 (1), 1 (1)"
+  expect listed_roots("(z - 1)^2 (z - 1.000000001)") == "1 (2), 1.000000001 (1)"
+  expect listed_roots("(z - 1e-40)(z - 1)(z + 1e40)") == "-1e+40 (1), 1e-40 (1), 1 (1)"
 }
 
 test "the roots of Wilkinson's polynomial are exact" {
@@ -76,7 +76,7 @@ test "planted roots are listed from left to right, and then from bottom to top" 
 }
 
 test "roots in one column are listed from bottom to top" {
-  expect roots_of("(z - 0.1)((z - 0.1)^2 + 1)") == "0.1 - i (1), 0.1 (1), 0.1 + i (1)"
+  expect listed_roots("(z - 0.1)((z - 0.1)^2 + 1)") == "0.1 - i (1), 0.1 (1), 0.1 + i (1)"
 }
 
 type Depth = Int where 0 <= it <= 10
