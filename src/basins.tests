@@ -1,14 +1,14 @@
 import ./complex { Complex }
 import ./formula { parse, parse_fraction }
-import ./method { Method }
-import ./roots
+import ./method { Method, method_of }
+import ./roots { roots_of }
 import ./textbook { Textbook }
 import ./view { Side }
 
 fn newton(text: Str, side: Side, damping: Str = "1") -> Basins {
-  method = Method(:newton, parse_fraction(damping))
+  method = method_of(:newton, damping)
   framed = View(parse_fraction("0"), parse_fraction("2"), side)
-  Basins(Solver(roots.find(parse(text)), method, 500), framed)
+  Basins(Solver(roots_of(text), method, 500), framed)
 }
 
 test "a quadratic's basins are half planes, and their border belongs to neither" {
@@ -62,9 +62,9 @@ test "the traps have the periods and the pixels of the textbook's cycles" {
     ("z^3 + 0.001z - 1", each("3.00001", "3.00003", "3.0001"), "1"),
     ("z^5 + 0.5z^3 + i z^2 + 2", "5.001", "1"),
   )
-  method = Method(:newton, parse_fraction(damping))
+  method = method_of(:newton, damping)
   framed = View(parse_fraction("0"), parse_fraction(radius), 6)
-  basins = Basins(Solver(roots.find(parse(text)), method, 3000), framed)
+  basins = Basins(Solver(roots_of(text), method, 3000), framed)
   book = Textbook(parse(text))
 
   var fars = List<Complex>(), traps = List<(Int, Int)>()

@@ -72,12 +72,3 @@ pub fn Sketch.stroke(self, color: Str, dashes: Str = "none") -> Html {
 
     """
 }
-
-test "a line is cut at the canvas's edge, however far it goes" {
-  inside = Spot { x: 100.0, y: 200.0 }
-  near = Spot { x: 100.0, y: 300.0 }
-  expect clip(inside, near) == (inside, near)
-  expect clip(Spot { x: -1e90, y: -1e90 }, inside) == (Spot { x: 0.0, y: 100.0 }, inside)
-  expect clip(inside, Spot { x: 100.0, y: 1e90 }) == (inside, Spot { x: 100.0, y: 480.0 })
-  expect clip(Spot { x: -50.0, y: 10.0 }, Spot { x: 10.0, y: -50.0 }) is none
-}

@@ -1,5 +1,6 @@
 import ./formula { parse, parse_fraction }
-import ./method { Kind }
+import ./method { Kind, method_of }
+import ./roots { roots_of }
 import ./textbook { Textbook }
 
 fn solver(
@@ -9,7 +10,7 @@ fn solver(
   max_steps: StepLimit = 500,
   tolerance: Tolerance? = none,
 ) -> Solver {
-  Solver(roots.find(parse(text)), Method(kind, parse_fraction(damping)), max_steps, tolerance)
+  Solver(roots_of(text), method_of(kind, damping), max_steps, tolerance)
 }
 
 fn Solver.ending(self, start: Str) -> Ending { @follow(parse_fraction(start).rounded()).ending }

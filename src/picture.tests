@@ -1,4 +1,5 @@
 // These tests read the finished SVG back, as a viewer would, and set its parts beside each other.
+import ./canvas { Spot, read_number, read_spots }
 import ./complex
 import ./formula { max_degree, parse }
 import ./method { method_of }
@@ -216,23 +217,12 @@ test "a strip has the middle row of a map, colored by a map's rules" {
   }
 }
 
-// Reads the numbers of a path such as "M1 2L3 4" in pairs.
-fn pairs(outline: Str) -> List<(F64, F64)> {
-  outline.replace("L", "M").split('M').list()[1..].map(pair => {
-    [x, y] = pair.words().map(word => word.to_float() else panic("not a number")) else {
-      panic("not a point")
-    }
-
-    (x, y)
-  })
-}
-
 // Returns where each tick is along its axis, and the number that it's labeled with.
 fn read_ticks(section: Str, mark: Str, coordinate: Int) -> List<(F64, F64)> {
   pieces = section.split_text("<g transform='translate(").filter(piece => piece.contains(mark))
   pieces.map(piece => {
-    place = piece.cut(')').0.words().list()[coordinate].to_float() else panic("not a place")
-    (place, words(between(piece, "<text", "/text>")).to_float() else panic("not a label"))
+    place = read_number(piece.cut(')').0.words().list()[coordinate])
+    (place, read_number(words(between(piece, "<text", "/text>"))))
   })
 }
 
@@ -264,22 +254,22 @@ test "by its labels, each panel's curve is the polynomial's, on one scale" {
     scales = Scales.of(section)
     expect scales == Scales.of(drawn[0])
     expect scales.x(-2.625).is_near(0.0, 0.2) and scales.x(2.625).is_near(480.0, 0.2)
-    expect pairs(between(section, "class='axis' d='", "H"))[0].1.is_near(scales.y(0.0), 0.2)
+    expect read_spots(between(section, "class='axis' d='", "H"))[0].y.is_near(scales.y(0.0), 0.2)
 
     // The true curve passes each drawn point, and wherever it's in the panel, it's drawn.
-    points = pairs(between(section, "class='curve' d='", "'"))
+    points = read_spots(between(section, "class='curve' d='", "'"))
     true_y = List.filled_by(4821, k => {
       scales.y(book.value(Complex((F64(k - 10) / 2400.0 - 1.0) * 2.625, 0.0)).re)
     })
 
-    for (x, y) in points {
+    for Spot { x, y } in points {
       nearby = true_y[(10.0 * x).round().to_int_clamped()..][9..12]
       expect 0.0 <= y <= 480.0
       expect nearby.any(other => other < y + 0.5) and nearby.any(other => other > y - 0.5)
     }
 
     for x in 0..=480 {
-      expect points.any(point => point.0 == F64(x)) or not (1.0 < true_y[10 * x + 10] < 479.0)
+      expect points.any(point => point.x == F64(x)) or not (1.0 < true_y[10 * x + 10] < 479.0)
     }
   }
 }

@@ -1,4 +1,5 @@
 // These tests read a panel's lines back, and compare them with the textbook's construction.
+import ./canvas { read_spots }
 import ./method { Kind, method_of }
 import ./picture
 import ./study { Study, request_of }
@@ -11,21 +12,14 @@ fn study_of(title: Str, starts: [F64], kind: Kind = :newton, damping: Str = "1")
   Study(request_of(title, :real_line, "0", "3", side: 9, methods, max_steps: 30, starts: points))
 }
 
-fn number(text: Str) -> F64 { text.to_float() else panic("{text} isn't a number") }
-
-fn read_spot(text: Str) -> Spot {
-  [x, y] = text.words().map(word => number(word)) else panic("{text} isn't a point")
-  Spot { x, y }
-}
-
 // Returns the lines of each path that has this color and these dashes.
 fn drawn_lines(study: Study, color: Str, dashes: Str = "none") -> List<List<(Spot, Spot)>> {
   style = "' stroke='{color}' stroke-width='1.4' stroke-dasharray='{dashes}'/>"
   picture.draw(study).lines().filter_map(element => {
     outline = try element.trim_prefix("<path d='").strip_suffix(style)
     outline.split('M').list()[1..].map(line => {
-      (from, some(to)) = line.cut('L') else panic("a line has two ends")
-      (read_spot(from), read_spot(to))
+      [from, to] = read_spots("M{line}") else panic("a line has two ends")
+      (from, to)
     })
   })
 }

@@ -1,6 +1,7 @@
 import ./complex
-import ./formula { parse, parse_fraction }
-import ./method { Kind, Method }
+import ./formula { parse_fraction }
+import ./method { Kind, method_of }
+import ./roots { roots_of }
 
 type Exponent = Int where -14 <= it <= 14
 
@@ -9,8 +10,8 @@ test "a written trace has each guess, to five digits or to near a step's roundin
   angle: u8,
   kind: Kind,
 ) {
-  found = roots.find(parse(each("z - 1", "z^2 - 1", "z^3 - 2z + 2")))
-  solver = Solver(found, Method(kind, parse_fraction(each("1", "2", "3"))), 8)
+  found = roots_of(each("z - 1", "z^2 - 1", "z^3 - 2z + 2"))
+  solver = Solver(found, method_of(kind, each("1", "2", "3")), 8)
   orbit = solver.follow(complex.polar(F64(10).powi(exponent), F64(angle)))
   written = path_lines(found, orbit).split_text("→").map(guess => parse_fraction(guess).rounded())
   expect written.size == orbit.path.size
@@ -31,8 +32,8 @@ const padding = ascii_set("+-0i")
 expect ["-0.0102", "4500 - 1.25e+17i"].map(written => significant_digits(written)) == [3, 3]
 
 test "no guess of a written trace has over 13 digits" (exponent: Exponent, angle: u8, kind: Kind) {
-  found = roots.find(parse(each("z^20 - 1", "z^3 - 2z + 2", "(z - 1)(z - 1 - 2e-10)")))
-  solver = Solver(found, Method(kind, parse_fraction(each("1", "0.5", "30"))), 8)
+  found = roots_of(each("z^20 - 1", "z^3 - 2z + 2", "(z - 1)(z - 1 - 2e-10)"))
+  solver = Solver(found, method_of(kind, each("1", "0.5", "30")), 8)
   orbit = solver.follow(complex.polar(F64(10).powi(exponent), F64(angle)))
   for guess in path_lines(found, orbit).split_text("→") { expect significant_digits(guess) <= 13 }
 }
@@ -54,12 +55,12 @@ test "a cycle is listed to the fourth digit of its width, or to 13 digits, where
   center = complex.polar(F64(10).powi(far), F64(angle))
   unit = F64(10).powi(exponent)
   text = shape.replace("w", "(z / 1e{exponent} - ({center.format(17)}))")
-  found = roots.find(parse(text)) catch :too_close {
+  found = roots_of(text) catch :too_close {
     expect far >= 10
     return
   }
 
-  solver = Solver(found, Method(kind, parse_fraction(damping)), 500)
+  solver = Solver(found, method_of(kind, damping), 500)
   first = parse_fraction("({center.format(17)} + {start}) * 1e{exponent}").rounded()
   :cycle(trap) = solver.follow(first).ending else {
     // Only far out can rounding hide the cycle.
