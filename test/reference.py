@@ -23,43 +23,48 @@ ZERO = (Decimal(0), Decimal(0))
 
 REAL = [("newton", 1), ("halley", 1), ("newton", 0.5), ("halley", 1.5), ("newton", 2.3)]
 COMPLEX = [("newton", 1), ("halley", 1), ("newton", 1 + 0.6j), ("halley", 0.5 - 0.5j)]
-CASES = [  # Each has coefficients from the highest power down, methods, a step limit and maybe digits.
-    ([1, 0, -2, 2], REAL, 500),                # has a trap
-    ([1, 0, 0, 0, -1], REAL, 500),             # never converges on the diagonals
-    ([1, 0, -3, 2], REAL, 500),                # has a double root
-    ([1, 0, 0, 1, 1], REAL, 500),              # never converges on the real line
-    ([1, 0, 2, 2j], COMPLEX, 40),              # has a trap on the imaginary axis
-    ([1j, 0, 3j, 2], COMPLEX, 40),             # has a double root at i
-    ([2 - 1j, 0, 0, 1 + 1j, -0.5j], COMPLEX, 25),
-    ([1, 0, 0, 1, 1], COMPLEX, 40),            # A complex factor does leave the real line.
+
+# Coefficients run from the highest power down. `limit` is --steps, `is_line` is --real, and the
+# model works to `digits` digits.
+Case = namedtuple("Case", "coefficients methods limit is_line tolerance digits", defaults=[False, None, 55])
+
+MAP_CASES = [
+    Case([1, 0, -2, 2], REAL, 500),                # has a trap
+    Case([1, 0, 0, 0, -1], REAL, 500),             # never converges on the diagonals
+    Case([1, 0, -3, 2], REAL, 500),                # has a double root
+    Case([1, 0, 0, 1, 1], REAL, 500),              # never converges on the real line
+    Case([1, 0, 2, 2j], COMPLEX, 40),              # has a trap on the imaginary axis
+    Case([1j, 0, 3j, 2], COMPLEX, 40),             # has a double root at i
+    Case([2 - 1j, 0, 0, 1 + 1j, -0.5j], COMPLEX, 25),
+    Case([1, 0, 0, 1, 1], COMPLEX, 40),            # A complex factor does leave the real line.
     # Distant guesses are pushed out slowly or quickly, or kept at their distance.
-    ([1, 0, -1], [("newton", 5), ("newton", 300 + 400j), ("newton", 0.8 + 1.6j), ("halley", 1 + 2j)], 70),
-    ([1, 0, 0, -1], [("halley", 7)], 25),
+    Case([1, 0, -1], [("newton", 5), ("newton", 300 + 400j), ("newton", 0.8 + 1.6j), ("halley", 1 + 2j)], 70),
+    Case([1, 0, 0, -1], [("halley", 7)], 25),
     # Under newton:3, guesses swing between ever nearer 0 and ever farther out, which takes more digits.
-    ([1, 0, 0, -1], [("newton", 3)], 25, 400),
+    Case([1, 0, 0, -1], [("newton", 3)], 25, digits=400),
     # The step from 1.5 + 0.5i lands on a root that this method only circles.
-    ([1, -1, 1 + 1j], [("newton", 1 + 1j)], 40),
+    Case([1, -1, 1 + 1j], [("newton", 1 + 1j)], 40),
     # Halley's method divides by zero at 0, where rounding might make up a step.
-    ([1, 1, 1, 1, 1, 1], [("halley", 1)], 120),
+    Case([1, 1, 1, 1, 1, 1], [("halley", 1)], 120),
     # Every guess is on a cycle, of period 2 and then 4.
-    ([1, -1j], [("newton", 2), ("halley", 1 + 1j)], 40),
+    Case([1, -1j], [("newton", 2), ("halley", 1 + 1j)], 40),
 ]
-LINE_CASES = [  # These are run with --real.
-    ([1, -2, -11, 12], REAL, 500),
-    ([1, 0, -2, 2], REAL, 500),                # has a trap, and two roots that aren't real
-    ([-1, 0, 3, -2], REAL, 20),                # has a double root, and runs out of steps
-    ([1, 0, -5, 0, 4, 0], REAL, 500),          # has over 20 stretches
-    ([1, 0, 0, 1, 1], REAL, 500),              # has no real root
-    ([1, 0, -1], [("newton", 2), ("newton", 5)], 70),
+LINE_CASES = [
+    Case([1, -2, -11, 12], REAL, 500, is_line=True),
+    Case([1, 0, -2, 2], REAL, 500, is_line=True),        # has a trap, and two roots that aren't real
+    Case([-1, 0, 3, -2], REAL, 20, is_line=True),        # has a double root, and runs out of steps
+    Case([1, 0, -5, 0, 4, 0], REAL, 500, is_line=True),  # has over 20 stretches
+    Case([1, 0, 0, 1, 1], REAL, 500, is_line=True),      # has no real root
+    Case([1, 0, -1], [("newton", 2), ("newton", 5)], 70, is_line=True),
 ]
-TOLERANCE_CASES = [  # Each also says whether it's run with --real, and its --tolerance.
-    ([1, 0, -2, 2], REAL, 500, False, 0.1),
-    ([1, 0, -3, 2], REAL, 12, False, 0.001),
-    ([1, 0, 2, 2j], COMPLEX, 40, False, 1e-9),
-    ([1, 0, 0, -1], [("newton", 0.5), ("halley", 0.5)], 4, False, 0.1),  # Few are safe by the limit.
-    ([1, -2, -11, 12], REAL, 500, True, 0.01),
-    ([10000, 0, 1], REAL[:3], 200, True, 0.1),  # takes short steps, but has no real root
-    ([1, 0, -1], [("newton", 2), ("newton", 5)], 70, True, 0.1),
+TOLERANCE_CASES = [
+    Case([1, 0, -2, 2], REAL, 500, tolerance=0.1),
+    Case([1, 0, -3, 2], REAL, 12, tolerance=0.001),
+    Case([1, 0, 2, 2j], COMPLEX, 40, tolerance=1e-9),
+    Case([1, 0, 0, -1], [("newton", 0.5), ("halley", 0.5)], 4, tolerance=0.1),  # Few are safe by the limit.
+    Case([1, -2, -11, 12], REAL, 500, is_line=True, tolerance=0.01),
+    Case([10000, 0, 1], REAL[:3], 200, is_line=True, tolerance=0.1),  # takes short steps, but has no real root
+    Case([1, 0, -1], [("newton", 2), ("newton", 5)], 70, is_line=True, tolerance=0.1),
 ]
 
 # `end` is "root", "cycle", "overflow" or "open". A cycle's path has gone around it at least once.
@@ -140,9 +145,9 @@ def shortest_period(path, share=1e-9):
 class Map:
     """What one method truly does to one polynomial."""
 
-    def __init__(self, coefficients, roots, kind, damping, limit, tolerance):
-        self.coefficients, self.tolerance = [exact(c) for c in coefficients], tolerance
-        self.roots, self.kind, self.damping, self.limit = roots, kind, exact(damping), limit
+    def __init__(self, case, roots, kind, damping):
+        self.coefficients, self.tolerance = [exact(c) for c in case.coefficients], case.tolerance
+        self.roots, self.kind, self.damping, self.limit = roots, kind, exact(damping), case.limit
 
     def orbit(self, start, nudge=0, shake=0):
         # It goes on past the limit, since it takes more steps to come within 1e-40 of a root.
@@ -283,16 +288,16 @@ def check_line(table, roots, fates):
     assert listed.strip().split("\n  ") == lines, lines
 
 
-def check(coefficients, methods, limit, digits=55, is_line=False, tolerance=None):
+def check(case):
     """Checks one picture, and returns how many pixels of each kind it has."""
-    getcontext().prec = digits
-    formula = " + ".join(f"{typed(c)}z^{k}" for k, c in enumerate(reversed(coefficients)))
+    getcontext().prec = case.digits
+    formula = " + ".join(f"{typed(c)}z^{k}" for k, c in enumerate(reversed(case.coefficients)))
     # Every guess is a multiple of 1/4 or 1/16, which both kinds of number hold exactly.
-    width, height, parts = (LINE_SIDE, 1, 16) if is_line else (SIDE, SIDE, 4)
+    width, height, parts = (LINE_SIDE, 1, 16) if case.is_line else (SIDE, SIDE, 4)
     command = [os.environ["PROGRAM"], formula, "-s", str(width), "-c", "0", "-r", f"{width}/{2 * parts}"]
-    command += ["--real"] if is_line else []
-    command += [f"--tolerance={tolerance}"] if tolerance else []
-    command += [f"--steps={limit}"] + [f"--method={kind}:{typed(damping)}" for kind, damping in methods]
+    command += ["--real"] if case.is_line else []
+    command += [f"--tolerance={case.tolerance}"] if case.tolerance else []
+    command += [f"--steps={case.limit}"] + [f"--method={kind}:{typed(damping)}" for kind, damping in case.methods]
     with tempfile.TemporaryDirectory(dir=".") as folder:
         report = subprocess.run(command, cwd=folder, check=True, capture_output=True, encoding="utf-8").stdout
         picture = xml.parse(f"{folder}/roots.svg")
@@ -300,18 +305,18 @@ def check(coefficients, methods, limit, digits=55, is_line=False, tolerance=None
     tables = report.split("\n\n")[2:]
     maps = picture.findall(f".//{SVG}svg")
     scales = re.findall(r"(\d+) or fewer steps\s+(\d+) or more", "".join(picture.getroot().itertext()))
-    assert len(maps) == len(tables) == len(scales) == len(methods)
+    assert len(maps) == len(tables) == len(scales) == len(case.methods)
 
     colors, meanings, kinds = {}, {}, Counter()
-    for (kind, damping), drawn_map, table, scale in zip(methods, maps, tables, scales):
-        truth = Map(coefficients, roots, kind, damping, limit, tolerance)
+    for (kind, damping), drawn_map, table, scale in zip(case.methods, maps, tables, scales):
+        truth = Map(case, roots, kind, damping)
         seen, laps, fates = Counter(), [], []
         try:
             for (x, y), color in sorted(read_pixels(drawn_map, width, height).items()):
                 start = (Decimal(x - width // 2) / parts, Decimal(height // 2 - y) / parts)
                 where = f"{complex(*start)} is {color}"
                 if look := gray_look(color):
-                    orbit = check_gray(truth, start, look, is_line)
+                    orbit = check_gray(truth, start, look, case.is_line)
                     seen[look] += 1
                     if look == "cycles":
                         laps.append(orbit.path[-orbit.period :])
@@ -321,7 +326,7 @@ def check(coefficients, methods, limit, digits=55, is_line=False, tolerance=None
                 arrival = truth.arrival(truth.orbit(start))
                 assert arrival, "it never converges"
                 root, steps = arrival
-                assert steps <= limit, "it takes too many steps"
+                assert steps <= case.limit, "it takes too many steps"
                 seen[root] += 1
                 fates.append((float(start[0]), root, steps))
 
@@ -332,7 +337,7 @@ def check(coefficients, methods, limit, digits=55, is_line=False, tolerance=None
 
             where = table
             check_table(table, len(roots), width * height, seen, laps)
-            if is_line:
+            if case.is_line:
                 check_line(table, roots, fates)
         except AssertionError as error:
             raise AssertionError(f"{formula} by {kind}:{damping}: {where}, but {error}") from error
@@ -342,7 +347,6 @@ def check(coefficients, methods, limit, digits=55, is_line=False, tolerance=None
 
 if __name__ == "__main__":
     with Pool(4) as pool:
-        with_tolerance = [(*case[:3], 55, *case[3:]) for case in TOLERANCE_CASES]
-        for cases in CASES, [(*case, 55, True) for case in LINE_CASES], with_tolerance:
-            met = sum(pool.starmap(check, cases, chunksize=1), Counter())
+        for cases in MAP_CASES, LINE_CASES, TOLERANCE_CASES:
+            met = sum(pool.map(check, cases, chunksize=1), Counter())
             assert all(met[kind] >= 100 for kind in [0, "cycles", "ran away", "out of steps", "lost to rounding"]), met
