@@ -41,6 +41,8 @@ pub proof fn looser_tolerance(tight: Solver, loose: Solver, start: Complex) {
 
   (some(tighter), some(looser)) = (tight.tolerance, loose.tolerance) else return
   plan = tight.course(start)
+
+  // Both runs take the same steps, and one that's short for the tighter is short for the looser.
   prove every n in 0..tight.max_steps {
     if plan.is_short(n, tighter) { plan.is_short(n, looser) }
   }
