@@ -13,24 +13,28 @@ const trace_colors: List<Text> = ["#fff36b", "#9ff9ff", "#ffc2e8"]
 
 pub fn trace_color(index: Int) -> Text { trace_colors[index % trace_colors.size] }
 
-// The caller says where a point goes, and how to sketch a path and the lap of a cycle's points.
-pub fn draw(
-  map: Basins,
-  traces: [Orbit],
-  place: fn(Complex) -> Spot,
-  sketch_path: fn([Complex]) -> Sketch,
-  sketch_lap: fn([Complex]) -> Sketch,
-) -> List<Html> {
+// A map and a graph each have their own way to draw the same things.
+pub trait Surface {
+  place(self, z: Complex) -> Spot
+  sketch_path(self, path: [Complex]) -> Sketch
+
+  // Goes once around a cycle, given its points.
+  sketch_lap(self, points: [Complex]) -> Sketch
+}
+
+pub fn draw(surface: any Surface, map: Basins, traces: [Orbit]) -> List<Html> {
   var parts = List<Html>()
   for trap in map.traps.first_items(report.max_listed_traps) {
-    parts.push(sketch_lap(map.solver.points(trap.cycle)).stroke(white, cycle_dashes))
+    parts.push(surface.sketch_lap(map.solver.points(trap.cycle)).stroke(white, cycle_dashes))
   }
 
-  for k, orbit in traces { parts.push(sketch_path(orbit.path).stroke(trace_color(k))) }
+  for k, orbit in traces {
+    parts.push(surface.sketch_path(orbit.path).stroke(trace_color(k)))
+  }
 
   for k, root in map.solver.roots.distinct {
     if map.view.domain is :real_line and not root.is_real() { continue }
-    parts.push(ringed(place(root.at), "{k + 1}", white, is_below: false))
+    parts.push(ringed(surface.place(root.at), "{k + 1}", white, is_below: false))
   }
 
   parts

@@ -1,7 +1,7 @@
 // What's drawn on and around a map: its axes, the roots, the traps and the traced paths.
 import markup
 import ./basins { Basins }
-import ./canvas { Sketch, spot }
+import ./canvas { Sketch, Spot, spot }
 import ./complex { Complex }
 import ./digits
 import ./marks { trace_color }
@@ -12,19 +12,26 @@ import ./view { View }
 
 pub fn draw(map: Basins, traces: [Orbit]) -> List<Html> {
   view = map.view
-  var parts = axes(view) + marks.draw(
-    map,
-    traces,
-    place: z => spot(view, z),
-    sketch_path: path => line(view, path),
-    sketch_lap: points => lap(view, points),
-  )
+  var parts = axes(view) + marks.draw(Plane { view }, map, traces)
   for k, orbit in traces {
     start = spot(view, orbit.path[0])
     parts.push(marks.ringed(start, report.trace_name(k), trace_color(k), is_below: true))
   }
 
   parts
+}
+
+data Plane { view: read View }
+
+Plane is marks.Surface {
+  fn place(self, z: Complex) -> Spot { spot(@view, z) }
+
+  fn sketch_path(self, path: [Complex]) -> Sketch { line(@view, path) }
+
+  fn sketch_lap(self, points: [Complex]) -> Sketch {
+    // Going back over a single line would fill in its dashes.
+    if points.size > 2 { line(@view, points + points[..1]) } else { line(@view, points) }
+  }
 }
 
 fn line(view: View, points: [Complex]) -> Sketch {
@@ -35,11 +42,6 @@ fn line(view: View, points: [Complex]) -> Sketch {
   }
 
   sketch
-}
-
-fn lap(view: View, points: [Complex]) -> Sketch {
-  // Going back over a single line would fill in its dashes.
-  if points.size > 2 { line(view, points + points[..1]) } else { line(view, points) }
 }
 
 // Labels the real axis below the map, and the imaginary one to its left.

@@ -5,7 +5,7 @@ import ./canvas { Sketch, Spot, canvas_size, extent }
 import ./complex { Complex }
 import ./graph { Graph }
 import ./marks { trace_color }
-import ./orbit { Orbit }
+import ./orbit { Orbit, Solver }
 import ./report
 import ./roots { Roots }
 import ./svg { Block, Style, faint_ink, ink }
@@ -26,14 +26,20 @@ fn on_axis(graph: Graph, view: View, z: Complex) -> Spot {
 
 pub fn draw(graph: Graph, map: Basins, traces: [Orbit]) -> List<Html> {
   view = map.view
-  marked = marks.draw(
-    map,
-    traces,
-    place: z => on_axis(graph, view, z),
-    sketch_path: path => steps(graph, view, path),
-    sketch_lap: points => steps(graph, view, points + [map.solver.next(points[points.size - 1])]),
-  )
+  marked = marks.draw(Panel { graph, view, solver: map.solver }, map, traces)
   axes(graph, view) + [curve(graph)] + marked + guess_numbers(graph, view, traces)
+}
+
+data Panel { graph: read Graph, view: read View, solver: read Solver }
+
+Panel is marks.Surface {
+  fn place(self, z: Complex) -> Spot { on_axis(@graph, @view, z) }
+
+  fn sketch_path(self, path: [Complex]) -> Sketch { steps(@graph, @view, path) }
+
+  fn sketch_lap(self, points: [Complex]) -> Sketch {
+    steps(@graph, @view, points + [@solver.next(points[points.size - 1])])
+  }
 }
 
 // Draws each step from its guess to the curve, and then straight to the next guess.
